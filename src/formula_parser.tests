@@ -1,0 +1,85 @@
+import ./formula { Undefined }
+import ./helpers { rgb, wcag }
+
+fn parse(text: Str) -> Formula {
+  var input = Reader(text), formulas = Formulas()
+  while input.peek() is not none {
+    input.need_keyword("formula")
+    formulas.read(edit input)
+  }
+
+  formulas.finish()
+}
+
+fn value_of(expression: Str) -> F64 {
+  parse("formula contrast(t: color, b: color) = {expression}")
+    .contrast(rgb("010203"), rgb("0A141E"))
+}
+
+fn mistake_in(text: Str) -> Text {
+  _ = parse(text) catch Mistake(mistake) { return mistake.message }
+  "no mistake"
+}
+
+test "operators bind as they do in mathematics" {
+  expect value_of("1 + 2 * 3") == 7.0 and value_of("(1 + 2) * 3") == 9.0
+  expect value_of("8 - 4 - 2") == 2.0 and value_of("8 / 4 / 2") == 1.0
+  expect value_of("2 ^ 3 ^ 2") == 512.0 and value_of("-2 ^ 2") == -4.0 and value_of("2 ^ -1") == 0.5
+  expect value_of("abs(1 - 3) + min(1, 2) * max(10, 20)") == 22.0
+}
+
+test "each channel of each color can be read" {
+  expect value_of("t.red * 100 + t.green * 10 + t.blue") == 123.0
+  expect value_of("b.red * 100 + b.green * 10 + b.blue") == 1230.0
+}
+
+test "each comparison chooses its branch" {
+  for (comparison, answers) in [("<", "100"), ("<=", "110"), (">", "001"), (">=", "011")] {
+    found = [1, 2, 3].map(n => "{value_of("if {n} {comparison} 2 then 1 else 0")}")
+    expect found.join("") == answers
+  }
+}
+
+test "the WCAG formula gives the published ratios" {
+  ratio = parse(wcag)
+  expect ratio.contrast(rgb("000"), rgb("FFF")) == 21.0
+  expect ratio.contrast(rgb("777"), rgb("FFF")).to_fixed(2) == "4.48"
+  expect ratio.contrast(rgb("FFF"), rgb("767676")).to_fixed(2) == "4.54"
+  expect ratio.contrast(rgb("00F"), rgb("FFF")).to_fixed(2) == "8.59"
+  expect ratio.contrast(rgb("F00"), rgb("FFF")).to_fixed(2) == "4.00"
+}
+
+test "a step with no finite value is never hidden" {
+  expression = each("1 / 0", "min(1 / 0, 5)", "if 0 / 0 < 1 then 1 else 2", "(-1) ^ 0.5", "9 ^ 999")
+  expect value_of(expression) fails Undefined.not_finite("contrast")
+}
+
+test "the branch that isn't chosen isn't worked out" {
+  expect value_of("if 0 < 1 then 5 else 1 / 0") == 5.0
+}
+
+test "a formula that is too deep is refused" {
+  expect mistake_in("formula f(x) = " + "(".repeat(600)) == "formula `f` is nested too deeply"
+  expect value_of("1" + " + 1".repeat(600)) fails Undefined.too_deep
+}
+
+test "each mistake in a formula is explained" {
+  for (text, message) in [
+    ("f(x) = 1", "there is no `formula contrast`"),
+    ("f(x) = y", "there is no parameter named `y`"),
+    ("f(x) = f(x)", "no formula named `f` is declared above this one"),
+    ("f(x) = 1 formula f(x) = 2", "formula `f` is declared twice"),
+    ("f(x, x) = 1", "parameter `x` is declared twice"),
+    ("min(x) = 1", "`min` can't be a formula's name"),
+    ("f(c: color) = c", "`c` is a color, so it needs .red, .green or .blue"),
+    ("f(c: color) = c.alpha", "`c` is a color, so it needs .red, .green or .blue"),
+    ("f(c: color) = 1 formula g(x) = f(x)", "`x` isn't a color parameter"),
+    ("f(x) = min(x)", "expected `,`, but found `)`"),
+    ("f(x) = 1.2.3", "`1.2.3` isn't a number"),
+    ("f(x) = if x then 1 else 2", "expected <, <=, > or >=, but found `then`"),
+    ("f(x) = 1 +", "expected a number, a name or `(`, but found the end of the file"),
+    ("contrast(a, b) = 1", "`contrast` has to take (text: color, background: color)"),
+  ] {
+    expect mistake_in("formula {text}") == message
+  }
+}

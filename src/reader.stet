@@ -1,0 +1,70 @@
+// Reads the words, numbers and punctuation of a design file, and knows which line they are on.
+import scan
+
+// Something that the designer has to mend. It has no line if it's about the whole file.
+pub data Mistake { line: Int?, message: Text }
+
+// The names of colors, themes and components, such as `text.muted` or `green-700`.
+pub const name_chars = ascii_set_where(c => c.is_letter() or c.is_digit() or c is '_' | '-' | '.')
+
+// The names in a formula, where `-` and `.` are operators.
+pub const word_chars = ascii_set_where(c => c.is_letter() or c.is_digit() or c == '_')
+
+const number_chars = ascii_set("0123456789.")
+
+// Each method first skips any spaces, line breaks and comments.
+pub type Reader { scanner: scan.Scanner, lines: scan.LineIndex }
+
+pub fn Reader.new(text: Str) -> Reader {
+  Reader { scanner: scan.new(text, scan.Comments { line: "//" }), lines: scan.LineIndex(text) }
+}
+
+pub fn Reader.peek(edit self) -> u8? { @scanner.skip_to_token() }
+
+// Returns the line of whatever comes next.
+pub fn Reader.line(edit self) -> Int {
+  _ = @peek()
+  @lines.line_at(@scanner.offset())
+}
+
+pub fn Reader.eat(edit self, symbol: Str) -> Bool { @scanner.eat_token(symbol) }
+
+pub fn Reader.eat_keyword(edit self, keyword: Str, chars: AsciiSet = name_chars) -> Bool {
+  @scanner.eat_keyword(keyword, chars)
+}
+
+pub fn Reader.need(edit self, symbol: Str) {
+  if not @eat(symbol) { fail @expected("`{symbol}`") }
+}
+
+pub fn Reader.need_keyword(edit self, keyword: Str, chars: AsciiSet = name_chars) {
+  if not @eat_keyword(keyword, chars) { fail @expected("`{keyword}`") }
+}
+
+// `what` describes the name, for the message if there isn't one.
+pub fn Reader.name(edit self, what: Str, chars: AsciiSet = name_chars) -> Text {
+  name: Text = @scanner.eat_word(chars)
+  if name.is_empty() { fail @expected(what) }
+  name
+}
+
+pub fn Reader.number(edit self) -> F64 {
+  line = @line()
+  digits = @name("a number", number_chars)
+  if digits.to_float() is some(number) and number.is_finite() { return number }
+  fail Mistake { line, message: "`{digits}` isn't a number" }
+}
+
+// Returns the mistake of having something else next.
+pub fn Reader.expected(edit self, what: Str) -> Mistake {
+  line = @line()
+  var ahead = copy @scanner
+  word = ahead.eat_while(name_chars)
+  found = match ahead.peek() {
+    _ if not word.is_empty() => "`{word}`"
+    some(char) => "`{char}`"
+    none => "the end of the file"
+  }
+
+  Mistake { line, message: "expected {what}, but found {found}" }
+}

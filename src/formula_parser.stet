@@ -24,9 +24,7 @@ pub fn Formulas.new() -> Formulas { Formulas { functions: [], signatures: Map() 
 pub fn Formulas.read(edit self, edit input: Reader) {
   line = input.line()
   name = new_name(edit input, "a formula's name")
-  if @signatures.has(name) {
-    fail Mistake { line, message: "formula `{name}` is declared twice" }
-  }
+  if @signatures.has(name) { fail reader.declared_twice("formula", name, line) }
 
   parameters = read_parameters(edit input)
   kinds = parameters.map((_, parameter) => parameter.kind)
@@ -66,9 +64,7 @@ fn read_parameters(edit input: Reader) -> Parameters {
   loop {
     line = input.line()
     name = new_name(edit input, "a parameter's name")
-    if parameters.has(name) {
-      fail Mistake { line, message: "parameter `{name}` is declared twice" }
-    }
+    if parameters.has(name) { fail reader.declared_twice("parameter", name, line) }
 
     kind: Kind = if input.eat(":") { :color } else { :number }
     if kind is :color { input.need_keyword("color", word_chars) }

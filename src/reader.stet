@@ -4,6 +4,10 @@ import scan
 // Something that the designer has to mend. It has no line if it's about the whole file.
 pub data Mistake { line: Int?, message: Text }
 
+pub fn declared_twice(kind: Str, name: Str, line: Int) -> Mistake {
+  Mistake { line, message: "{kind} `{name}` is declared twice" }
+}
+
 // The names of colors, themes and components, such as `text.muted` or `green-700`.
 pub const name_chars = ascii_set_where(c => c.is_letter() or c.is_digit() or c is '_' | '-' | '.')
 

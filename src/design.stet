@@ -1,11 +1,13 @@
 // Reads a whole design file.
+import ./component_parser
+import ./components { Variant }
 import ./formula { Formula }
 import ./formula_parser { Formulas }
 import ./reader { Mistake, Reader }
 import ./tokens { Tokens }
 
 // `themes` has all of each theme's tokens, including those that it inherits.
-pub data Design { formula: Formula, themes: Map<Text, Tokens> }
+pub data Design { formula: Formula, themes: Map<Text, Tokens>, variants: List<Variant> }
 
 data Theme { parent: Text?, overrides: Tokens }
 
@@ -13,13 +15,16 @@ data Theme { parent: Text?, overrides: Tokens }
 pub fn parse(text: Str) -> Design {
   var input = Reader(text.trim_prefix("\u{FEFF}"))
   var formulas = Formulas(), common = Tokens {}, themes = Map<Text, Theme>()
+  var component_names = Set<Text>(), variants = List<Variant>()
   while input.peek() is not none {
     if input.eat_keyword("formula") {
       formulas.read(edit input)
     } else if input.eat_keyword("theme") {
       read_theme(edit input, edit themes)
+    } else if input.eat_keyword("component") {
+      variants.append(read_component(edit input, edit component_names))
     } else if not common.eat_declaration(edit input, none) {
-      fail input.expected("`color`, `threshold`, `theme` or `formula`")
+      fail input.expected("`color`, `threshold`, `theme`, `formula` or `component`")
     }
   }
 
@@ -27,7 +32,20 @@ pub fn parse(text: Str) -> Design {
     fail Mistake { line: none, message: "there is no `theme` to check" }
   }
 
-  Design { formula: formulas.finish(), themes: inherit(common, themes) }
+  formula = formulas.finish()
+  components.check_nesting(variants)
+  if variants.all(variant => variant.labels.is_empty()) {
+    fail Mistake { line: none, message: "there is no `text` to check" }
+  }
+
+  Design { formula, themes: inherit(common, themes), variants }
+}
+
+fn read_component(edit input: Reader, edit names: Set<Text>) -> List<Variant> {
+  line = input.line()
+  name = input.name("a component's name")
+  if not names.add(name) { fail reader.declared_twice("component", name, line) }
+  component_parser.read_variants(edit input, name, line)
 }
 
 fn read_theme(edit input: Reader, edit themes: Map<Text, Theme>) {

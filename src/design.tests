@@ -1,6 +1,7 @@
 import ./aliases { Paint }
 
 const any_formula = "formula contrast(t: color, b: color) = 1"
+const any_screen = `component screen { root  text a = #000 needs body }`
 
 fn Design.hex_of(self, theme: Str, name: Str) -> Text {
   aliases.resolve(@themes[theme].colors, Paint { source: :alias(name), line: 1 }).color.hex()
@@ -13,7 +14,7 @@ fn mistake_in(text: Str) -> Text {
 
 test "a theme overrides what it inherits, and inherited aliases follow" {
   design = parse("""
-    {any_formula}
+    {any_formula} {any_screen}
     theme light
     theme dark \{ color ink = #FFF  threshold body = 5 }
     theme outdoor extends dark \{ threshold body = 7 }
@@ -31,7 +32,8 @@ test "a theme overrides what it inherits, and inherited aliases follow" {
 }
 
 test "a file from Windows is read" {
-  design = parse("\u{FEFF}// Owó\r\ntheme light\r\ncolor a = #123\r\n{any_formula}\r\n")
+  design =
+    parse("\u{FEFF}// Owó\r\ntheme light\r\ncolor a = #123\r\n{any_formula} {any_screen}\r\n")
   expect design.hex_of("light", "a") == "#112233"
 }
 
@@ -49,8 +51,92 @@ test "each mistake in a token or a theme is explained, with its line" {
     ("color a = b at 2.5%", "1: `2.5%` isn't a whole percentage from 0 to 100"),
     ("color a = b at 50", "1: expected `%`, but found the end of the file"),
     ("threshold a = high", "1: expected a number, but found `high`"),
-    ("colour a = b", "1: expected `color`, `threshold`, `theme` or `formula`, but found `colour`"),
+    (
+      "colour",
+      "1: expected `color`, `threshold`, `theme`, `formula` or `component`, but found `colour`",
+    ),
   ] {
     expect mistake_in(text) == message
+  }
+}
+
+fn with_components(text: Str) -> Text { "{any_formula} theme light\n{text}" }
+
+// Lists each variant with those that may sit inside it.
+fn Design.outline(self) -> List<Text> {
+  var lines = List<Text>()
+  for at, children in components.children_of_each(@variants) {
+    names = children.sorted().map(child => @variants[child].name())
+    lines.push("{@variants[at].name()} [{names.join(" ")}]")
+  }
+
+  lines
+}
+
+test "a component sits inside every state of a parent, unless it names one" {
+  design = parse(with_components("""
+    component badge \{ inside card:overdue }
+    component tip \{ inside card:default, badge }
+    component card \{ inside screen  state overdue \{} }
+    component icon \{ inside card  state alarmed \{ inside badge } }
+    {any_screen}
+    """))
+
+  expect design.outline() == [
+    "badge [tip icon:alarmed]",
+    "tip []",
+    "card [tip icon]",
+    "card:overdue [badge icon]",
+    "icon []",
+    "icon:alarmed []",
+    "screen [card card:overdue]",
+  ]
+}
+
+test "a state keeps whatever it doesn't change" {
+  design = parse(with_components("""
+    component screen \{
+      state late \{ text due = red needs large  text fee = red needs body }
+      state dim \{ background = gray }
+      root
+      background = white
+      text title = ink needs large
+      text due = ink needs body
+    }
+    """))
+
+  [_, late, dim] = design.variants else panic("there are three states")
+  expect late.is_root and late.background?.source == :alias("white")
+  expect late.labels.map((name, label) => "{name} {label.threshold}")
+    == ["title large", "due large", "fee body"]
+  expect dim.background?.source == :alias("gray")
+  expect dim.labels == design.variants[0].labels
+}
+
+test "each mistake in a component is explained, with its line" {
+  for (text, message) in [
+    (`component a { root }`, "0: there is no `text` to check"),
+    (`component a { root } component a { root }`, "2: component `a` is declared twice"),
+    (`component a { state b {} state b {} }`, "2: state `b` is declared twice"),
+    (`component a { text b = c needs d text b = c needs d }`, "2: text `b` is declared twice"),
+    (`component a { background = b background = b }`, "2: `background` is declared twice"),
+    (`component a { text b = c }`, "2: expected `needs`, but found `}`"),
+    (`component a { inside b }`, "2: `a` is inside `b`, which isn't declared"),
+    (`component a { root inside a:b }`, "2: `a` is inside `a:b`, which isn't declared"),
+    (`component a { inside a }`, "2: `a` isn't a `root`, and no `inside` leads from it to one"),
+    (
+      `component a { root state b { inside a:b } }`,
+      "2: `a:b` isn't a `root`, and no `inside` leads from it to one",
+    ),
+    (
+      `component a { state default {} }`,
+      "2: `default` is the state that the component's own lines describe",
+    ),
+    (
+      `component a { state b { state c {} } }`,
+      "2: expected `root`, `inside`, `background`, `text` or `}`, but found `state`",
+    ),
+  ] {
+    expect mistake_in(with_components(text)) == message
   }
 }

@@ -109,3 +109,24 @@ fn fade_along(links: [Paint], literal: Rgba) -> Rgba {
 
   faded
 }
+
+// Writes a chain as in `text.muted -> ink (dark) at 60% -> #FFFFFF`. A name that a theme has
+// overridden is followed by that theme.
+pub fn describe(links: [Paint]) -> Text {
+  var steps = List<Text>()
+  for at, link in links {
+    var step = link.source.text()
+    if links.get(at + 1)?.theme is some(theme) { step.add(" ({theme})") }
+    if link.opacity != 100 { step.add(" at {link.opacity}%") }
+    steps.push(step)
+  }
+
+  steps.join(" -> ")
+}
+
+pub fn Source.text(self) -> Text {
+  match self {
+    :literal(literal) => literal.hex()
+    :alias(name) => name
+  }
+}

@@ -31,3 +31,8 @@ test "a circle is reported without the aliases that lead into it" {
   expect resolve(palette, alias("text")) fails Broken.circular([alias("b"), alias("a")])
   expect resolve(palette, alias("me")) fails Broken.circular([alias("me")])
 }
+
+test "a chain is described with its opacities and overrides" {
+  links = [alias("muted"), alias("ink", 60), Paint { ..literal("FFF"), theme: "dark" }]
+  expect describe(links) == "muted -> ink (dark) at 60% -> #FFFFFF"
+}

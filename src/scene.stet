@@ -1,0 +1,162 @@
+// Applies one theme to the components, or says all that stands in the way.
+import ./aliases { Broken, Chain, Paint, Palette, color_of, is_broken }
+import ./color
+import ./components { Variant, may_sit_inside }
+import ./nesting { Backgrounds, Surface }
+import ./reader { Mistake }
+import ./tokens { Tokens }
+
+// A piece of text in one theme. `minimum` is the value of its threshold there.
+pub data Ink { name: Text, line: Int, chain: Chain, threshold: Text, minimum: F64 }
+
+// A variant's colors in one theme.
+pub data Look { name: Text, background: Chain?, inks: List<Ink> }
+
+// `looks` and the surfaces of `backgrounds` are both in the order of the design's variants.
+pub data Scene { looks: List<Look>, backgrounds: Backgrounds }
+
+pub data Unusable { mistakes: List<Mistake> }
+
+spec fn is_chain_of(chain: Chain, palette: Palette, paint: Paint) -> Bool {
+  aliases.is_chain(palette, chain.links)
+    and chain.links[0] == paint
+    and color_of(palette, paint, chain.links.size - 1) == chain.color
+}
+
+spec fn is_look_of(look: Look, variant: Variant, tokens: Tokens) -> Bool {
+  has_background = match variant.background {
+    some(paint) => look.background is some(chain) and is_chain_of(chain, tokens.colors, paint)
+    none => look.background is none
+  }
+
+  has_background and look.inks.size == variant.labels.size and every at, ink in look.inks {
+    is_chain_of(ink.chain, tokens.colors, variant.labels.value_at(at).paint)
+  }
+}
+
+pub fn Scene.new(variants: [Variant], tokens: Tokens) -> Scene {
+  // A theme with a missing or circular alias is never used, even if no component needs that color.
+  claim if succeeds {
+    every _, paint in tokens.colors { not is_broken(tokens.colors, paint) }
+  }
+
+  // The search for backgrounds is given just the nesting that was declared.
+  claim if succeeds {
+    result.backgrounds.surfaces.size == variants.size
+      and every outer, surface in result.backgrounds.surfaces {
+        surface.is_root == variants[outer].is_root and every inner in 0..variants.size {
+          surface.children.has(inner) == may_sit_inside(variants[inner], variants[outer])
+        }
+      }
+  }
+
+  // Each surface and each piece of text has the color that its aliases lead to in this theme.
+  claim if succeeds {
+    result.looks.size == variants.size and every at, look in result.looks {
+      is_look_of(look, variants[at], tokens) and result.backgrounds.surfaces[at].fill == look.fill()
+    }
+  }
+
+  paints = tokens.colors.values() + variants.flat_map(paints_of)
+  refuse_if_any(broken_aliases(tokens.colors, paints) + missing_thresholds(variants, tokens))
+  looks = variants.map(variant => look_of(variant, tokens))
+  refuse_if_any(see_through_roots(variants, looks))
+
+  children = components.children_of_each(variants)
+  surfaces = List.filled_by(variants.size, at => {
+    Surface { fill: looks[at].fill(), is_root: variants[at].is_root, children: children[at] }
+  })
+
+  Scene { looks, backgrounds: Backgrounds(surfaces) }
+}
+
+// Many colors may depend on one mistake, which is reported once.
+fn refuse_if_any(mistakes: [Mistake]) {
+  if mistakes.is_empty() { return }
+  fail Unusable { mistakes: Set.of(mistakes).into_list().sorted_by(mistake => mistake.line else 0) }
+}
+
+fn paints_of(variant: Variant) -> List<Paint> {
+  var paints = variant.labels.map((_, label) => label.paint)
+  if variant.background is some(paint) { paints.push(paint) }
+  paints
+}
+
+fn broken_aliases(palette: Palette, paints: [Paint]) -> List<Mistake> {
+  claim result.is_empty() == every paint in paints { not is_broken(palette, paint) }
+
+  var mistakes = List<Mistake>()
+  for at, paint in paints {
+    invariant mistakes.is_empty() == every each in paints[..at] { not is_broken(palette, each) }
+
+    _ = aliases.resolve(palette, paint) catch broken { mistakes.push(explain(broken)) }
+  }
+
+  mistakes
+}
+
+fn explain(broken: Broken) -> Mistake {
+  match broken {
+    :missing(paint) => Mistake {
+      line: paint.line,
+      message: "missing alias: there is no color `{paint.source.text()}`",
+    }
+    :circular(links) => {
+      // A circle is told the same way wherever it was entered, from an override if it has one.
+      first = links.find_min_by(link => (link.theme is none, link.line, link.source.text()))
+        else panic("a circle has a link")
+      circle = links[first..] + links[..first]
+      names = aliases.describe(circle.last_items(1) + circle)
+      Mistake { line: circle[0].line, message: "circular alias: {names}" }
+    }
+  }
+}
+
+fn missing_thresholds(variants: [Variant], tokens: Tokens) -> List<Mistake> {
+  variants
+    .flat_map(variant => variant.labels.values())
+    .filter(label => not tokens.thresholds.has(label.threshold))
+    .map(label => Mistake {
+      line: label.line,
+      message: "there is no threshold `{label.threshold}`",
+    })
+}
+
+fn see_through_roots(variants: [Variant], looks: [Look]) -> List<Mistake> {
+  var mistakes = List<Mistake>()
+  for at, variant in variants {
+    if not variant.is_root or looks[at].fill().is_opaque() { continue }
+    found = if looks[at].background is some(chain) { aliases.describe(chain.links) } else { "none" }
+    message = "root `{variant.name()}` needs an opaque background, but has {found}"
+    mistakes.push(Mistake { line: variant.line, message })
+  }
+
+  mistakes
+}
+
+fn look_of(variant: Variant, tokens: Tokens) -> Look {
+  claim is_look_of(result, variant, tokens)
+
+  inks = variant.labels.map((name, label) => Ink {
+    name,
+    line: label.line,
+    chain: chain_of(tokens.colors, label.paint),
+    threshold: label.threshold,
+    minimum: tokens.thresholds[label.threshold],
+  })
+
+  background = variant.background.map(paint => chain_of(tokens.colors, paint))
+  Look { name: variant.name(), background, inks }
+}
+
+fn chain_of(palette: Palette, paint: Paint) -> Chain {
+  claim is_chain_of(result, palette, paint)
+
+  aliases.resolve(palette, paint) catch _ { panic("a theme with a broken alias was refused") }
+}
+
+fn Look.fill(self) -> color.Rgba {
+  claim if @background is some(chain) { result == chain.color } else { result.alpha == 0 }
+
+  @background?.color else color.transparent
+}

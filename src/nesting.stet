@@ -40,7 +40,13 @@ fn inner_spot(surfaces: [Surface], outer: Spot, child: Size) -> Spot {
 // Each spot that was found, with the position of the spot that it was first found inside.
 type Found = Map<Spot, Size?>
 
-pub type Backgrounds { pub readonly surfaces: List<Surface>, pub readonly found: Found }
+// `by_surface` lists the backgrounds of each surface, those with the shortest nestings first.
+pub type Backgrounds {
+  pub readonly surfaces: List<Surface>,
+  pub readonly found: Found,
+  by_surface: List<List<Rgb>>,
+}
+  claim is_grouping(@by_surface, @found.keys(), @surfaces.size)
   claim every at in 0..@found.size { is_derived(@surfaces, @found, at) }
   claim has_roots(@surfaces, @found, @surfaces.size)
   claim every at in 0..@found.size { has_all_inside(@surfaces, @found, @found.key_at(at)) }
@@ -69,7 +75,21 @@ pub fn Backgrounds.new(take surfaces: List<Surface>) -> Backgrounds {
     next += 1
   }
 
-  Backgrounds { surfaces, found }
+  Backgrounds { by_surface: group_by_surface(found.keys(), surfaces.size), surfaces, found }
+}
+
+fn group_by_surface(spots: [Spot], surface_count: Size) -> List<List<Rgb>> {
+  proved require every spot in spots { spot.surface < surface_count }
+  claim is_grouping(result, spots, surface_count)
+
+  var groups = List.filled(surface_count, List<Rgb>())
+  for done, spot in spots {
+    invariant is_grouping(groups, spots[..done], surface_count)
+
+    groups[spot.surface].push(spot.background)
+  }
+
+  groups
 }
 
 fn note(edit found: Found, spot: Spot, parent: Size?) {
@@ -103,6 +123,16 @@ pub proof fn nothing_is_missed(backgrounds: Backgrounds, nesting: [Size]) {
   claim if spot_of(backgrounds.surfaces, nesting) is some(spot) { backgrounds.found.has(spot) }
 
   if nesting.size > 1 { nothing_is_missed(backgrounds, nesting[..nesting.size - 1]) }
+}
+
+// Returns every background that a surface can have.
+pub fn Backgrounds.of(self, surface: Size) -> [Rgb] {
+  require surface < @surfaces.size
+  claim every background: Rgb {
+    result.has(background) == @found.has(Spot { surface, background })
+  }
+
+  @by_surface[surface]
 }
 
 // Returns one of the shortest nestings that produce a spot.

@@ -9,7 +9,7 @@ fn layer(fill: Str, take children: List<Size> = []) -> Surface {
 }
 
 fn Backgrounds.hexes_of(self, surface: Size) -> List<Text> {
-  @found.keys().filter(spot => spot.surface == surface).map(spot => spot.background.hex())
+  @of(surface).map(background => background.hex())
 }
 
 test "a surface inherits a background from each parent, and from no other surface" {

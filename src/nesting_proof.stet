@@ -65,3 +65,11 @@ proof fn traced_is_real(backgrounds: Backgrounds, at: Int) {
 
   if backgrounds.found.value_at(at) is some(parent) { traced_is_real(backgrounds, parent) }
 }
+
+spec fn is_grouping(groups: [List<Rgb>], spots: [Spot], surface_count: Size) -> Bool {
+  groups.size == surface_count and every surface in 0..surface_count {
+    every background: Rgb {
+      groups[surface].has(background) == spots.has(Spot { surface, background })
+    }
+  }
+}

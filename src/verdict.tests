@@ -1,0 +1,37 @@
+import ./formula_parser { Formulas }
+import ./helpers { rgb, rgba }
+import ./nesting { Surface }
+import ./reader { Reader }
+
+fn formula_of(expression: Str) -> Formula {
+  source = "contrast(t: color, b: color) = {expression}"
+  var input = Reader(source), formulas = Formulas()
+  formulas.read(edit input)
+  formulas.finish()
+}
+
+// A white page, and a gray veil that may be laid over it any number of times.
+fn veiled_page() -> Backgrounds {
+  Backgrounds([
+    Surface { fill: rgba("FFF"), is_root: true, children: [1] },
+    Surface { fill: rgba("00000080"), is_root: false, children: [1] },
+  ])
+}
+
+test "text that just reaches its threshold is readable" {
+  pairs = judge(veiled_page(), 1, rgba("000"), formula_of("b.red - t.red"), 31.0)
+  expect pairs.map(pair => pair.contrast) == [127.0, 63.0, 31.0, 15.0, 7.0, 3.0, 1.0, 0.0]
+  expect pairs.filter(pair => pair.is_readable).map(pair => pair.contrast) == [127.0, 63.0, 31.0]
+}
+
+test "translucent text is judged as it is seen" {
+  expect judge(veiled_page(), 0, rgba("00000040"), formula_of("b.red - t.red"), 100.0)
+    == [Pair { text: rgb("BFBFBF"), background: rgb("FFF"), contrast: 64.0, is_readable: false }]
+}
+
+test "text has no verdict if the formula has no value on one of its backgrounds" {
+  expect judge(veiled_page(), 1, rgba("FFF"), formula_of("t.red / b.red"), 1.0) fails Unjudged {
+    background: rgb("000"),
+    reason: :not_finite("contrast"),
+  }
+}

@@ -22,6 +22,15 @@ pub data Formula { functions: List<Function>, entry: Size }
 // The formula has no value for a pair of colors.
 pub type Undefined = not_finite(function: Text) | too_deep
 
+pub Undefined is Shown {
+  fn text(self) -> Text {
+    match self {
+      :not_finite(function) => "a step of formula `{function}` has no finite value"
+      :too_deep => "the formula is nested too deeply"
+    }
+  }
+}
+
 // This is far deeper than any formula that a person writes, and shallow enough for the stack.
 pub const max_nesting = 500
 

@@ -4,6 +4,12 @@ import scan
 // Something that the designer has to mend. It has no line if it's about the whole file.
 pub data Mistake { line: Int?, message: Text }
 
+pub Mistake is Shown {
+  fn text(self) -> Text {
+    if @line is some(line) { "line {line}: {@message}" } else { @message }
+  }
+}
+
 pub fn declared_twice(kind: Str, name: Str, line: Int) -> Mistake {
   Mistake { line, message: "{kind} `{name}` is declared twice" }
 }

@@ -1,0 +1,141 @@
+// Checks each piece of text in each theme, and writes what it finds.
+import io
+import ./aliases
+import ./color { Rgb }
+import ./design { Design }
+import ./formula { Formula }
+import ./nesting { Spot }
+import ./scene { Ink, Scene }
+import ./verdict { Pair, Unjudged }
+
+// Which pairs are listed in full, below the line that sums up each piece of text.
+pub type Show =
+  | few      // the five failing pairs with the shortest nestings, and the worst one
+  | failing  // every failing pair
+  | all      // every pair
+
+const few_pairs = 5
+
+pub data Tally { readable: Int = 0, failing: Int = 0, errors: Int = 0 }
+
+// The report can be far larger than the design, so it's passed to `add` a piece at a time.
+pub fn write(checked: Design, show: Show, add: fn([u8]) fails io.Error) -> Tally {
+  var tally = Tally {}
+  for theme, tokens in checked.themes {
+    add("theme {theme}\n")
+    themed = Scene(checked.variants, tokens) catch unusable {
+      for mistake in unusable.mistakes { add("  ERROR  {mistake}\n") }
+      add("         No text was checked in this theme.\n\n")
+      tally.errors += unusable.mistakes.size
+      continue
+    }
+
+    for surface, look in themed.looks {
+      for ink in look.inks {
+        Subject { scene: themed, surface, ink }.write(checked.formula, show, edit tally, add)
+      }
+    }
+
+    add("\n")
+  }
+
+  add(tally.summary())
+  tally
+}
+
+fn Tally.summary(self) -> Text {
+  pairs = (@readable + @failing).with_noun("pair", "pairs")
+  errors = @errors.with_noun("error", "errors")
+  "Checked {pairs}: {@readable.with_commas()} readable, {@failing.with_commas()} failing, {errors}.\n"
+}
+
+// One piece of text, in one state and one theme.
+type Subject { scene: read Scene, surface: Size, ink: read Ink }
+
+fn Subject.write(
+  self,
+  formula: Formula,
+  show: Show,
+  edit tally: Tally,
+  add: fn([u8]) fails io.Error,
+) {
+  title = "{@scene.looks[@surface].name} / {@ink.name} (line {@ink.line})"
+  chain = "         text: {aliases.describe(@ink.chain.links)}\n"
+  pairs = verdict.judge(
+    @scene.backgrounds, @surface, @ink.chain.color, formula, @ink.minimum,
+  ) catch unjudged {
+    add("  ERROR  {title}: {unjudged.reason}\n{chain}{@describe_unjudged(unjudged)}")
+    tally.errors += 1
+    return
+  }
+
+  failing = pairs.filter(pair => not pair.is_readable)
+  tally.failing += failing.size
+  tally.readable += pairs.size - failing.size
+
+  worst = pairs.min_by(pair => pair.contrast) else panic("a root leads to every variant")
+  mark = if failing.is_empty() { "ok     " } else { "FAIL   " }
+  add(
+    "  {mark}{title}: lowest {rounded_down(worst.contrast)}, needs {@ink.minimum} ({@ink.threshold}), "
+  )
+  add(
+    "readable on {(pairs.size - failing.size).with_commas()} of {pairs.size.with_noun("background", "backgrounds")}\n"
+  )
+
+  listed = match show {
+    :few => shortest_and_worst(failing, worst)
+    :failing => failing
+    :all => pairs
+  }
+
+  if not listed.is_empty() { add(chain) }
+  for pair in listed { add(@describe(pair)) }
+  if listed.size < failing.size {
+    add(
+      "         and {(failing.size - listed.size).with_commas()} more, which --show failing lists\n"
+    )
+  }
+}
+
+fn shortest_and_worst(failing: [Pair], worst: Pair) -> List<Pair> {
+  var few = copy failing.first_items(few_pairs)
+  if not worst.is_readable { few.push_unique(worst) }
+  few
+}
+
+fn Subject.describe(self, pair: Pair) -> Text {
+  outcome = if pair.is_readable { "is readable" } else { "fails" }
+  "         {pair.text.hex()} on {pair.background.hex()} {outcome} at {rounded_down(pair.contrast)}\n"
+    + @describe_background(pair.background)
+}
+
+fn Subject.describe_unjudged(self, unjudged: Unjudged) -> Text {
+  text = @ink.chain.color.over(unjudged.background)
+  "         {text.hex()} on {unjudged.background.hex()} has no contrast\n"
+    + @describe_background(unjudged.background)
+}
+
+// Gives the nesting, and then the layers that show, each with the color that it ends up as.
+fn Subject.describe_background(self, background: Rgb) -> Text {
+  path = @scene.backgrounds.nesting_of(Spot { surface: @surface, background })
+  surfaces = @scene.backgrounds.surfaces
+  bottom = path.find_last_where(surface => surfaces[surface].fill.is_opaque())
+    else panic("a root is opaque")
+
+  var lines = "           nesting: {path.map(surface => @scene.looks[surface].name).join(" > ")}\n"
+  var seen = surfaces[path[bottom]].fill.rgb
+  for surface in path[bottom..] {
+    look = @scene.looks[surface]
+    chain = look.background else continue
+    seen = chain.color.over(seen)
+    lines.add("           {seen.hex()} at {look.name}: {aliases.describe(chain.links)}\n")
+  }
+
+  lines
+}
+
+// Rounding to the nearest could show a failing 4.499 as 4.50, which would seem to pass.
+fn rounded_down(contrast: F64) -> Text {
+  nearest = contrast.round_to(2)
+  (if nearest > contrast { nearest - 0.01 } else { nearest }).to_fixed(2)
+}

@@ -84,7 +84,7 @@ fn Subject.write(
 
   listed = match show {
     :few => shortest_and_worst(failing, worst)
-    :failing => failing
+    :failing => copy failing
     :all => pairs
   }
 

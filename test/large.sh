@@ -1,0 +1,55 @@
+#!/bin/sh
+# Runs the built program, $PROGRAM, on designs that are far larger than a real one.
+set -eu
+
+# Starts a design with the example's formula and thresholds.
+start_design() {
+  sed '/^color/,$d' "$(dirname "$0")/../examples/lender.tokens"
+  echo 'theme light'
+  echo 'component page { root  background = #FFF }'
+}
+
+expect_outcome() {
+  code=0
+  "$PROGRAM" "$1" > out || code=$?
+  summary=$(tail -n 1 out)
+  if [ "$code" != "$2" ] || [ "$summary" != "$3" ]; then
+    echo "$1: expected $2 and '$3', but got $code and '$summary'"
+    exit 1
+  fi
+}
+
+# Three tints that nest in any order, to any depth. The counts come from a separate program.
+{
+  start_design
+  echo 'component box {
+    inside page, box
+    text words = #000 needs body
+    state a { background = #101828 at 8% }
+    state b { background = #D92D20 at 8% }
+    state c { background = #006B3F at 8% }
+  }'
+} > tangled.tokens
+expect_outcome tangled.tokens 1 'Checked 1,560,961 pairs: 292,544 readable, 1,268,417 failing, 0 errors.'
+
+# 100,000 layers, each with a color of its own, which slowly darken the page.
+{
+  start_design
+  echo 'component layer0 { inside page }'
+  awk 'BEGIN {
+    for (n = 1; n <= 100000; n++) {
+      print "color tint" n " = #000 at 1%"
+      print "component layer" n " { inside layer" (n - 1) "  background = tint" n " }"
+    }
+  }'
+  echo 'component terms { inside page, layer100000  text fee = #000 needs body }'
+} > deep.tokens
+expect_outcome deep.tokens 1 'Checked 2 pairs: 1 readable, 1 failing, 0 errors.'
+
+# A circle of 1,000 aliases is one mistake.
+{
+  start_design
+  awk 'BEGIN { for (n = 0; n < 1000; n++) print "color c" n " = c" ((n + 1) % 1000) }'
+  echo 'component terms { inside page  text fee = c0 needs body }'
+} > circle.tokens
+expect_outcome circle.tokens 2 'Checked 0 pairs: 0 readable, 0 failing, 1 error.'

@@ -68,7 +68,6 @@ pub fn resolve(palette: Palette, paint: Paint) -> Chain {
   loop {
     invariant is_chain(palette, links) and links[0] == paint and links.size == seen.size + 1
     invariant every at in 0..seen.size { palette.get(seen.key_at(at)) == links[at + 1] }
-    invariant every name in seen { palette.has(name) }
     decreases palette.keys().count(name => not seen.has(name))
 
     last = links[links.size - 1]
@@ -101,11 +100,7 @@ fn fade_along(links: [Paint], literal: Rgba) -> Rgba {
   claim result == faded_by(links, literal)
 
   var faded = literal
-  for at, link in reverse links {
-    invariant faded == faded_by(links[at..], literal)
-
-    faded = faded.faded(link.opacity)
-  }
+  for link in reverse links { faded = faded.faded(link.opacity) }
 
   faded
 }

@@ -10,10 +10,7 @@ proof fn chain_gives_color(palette: Palette, links: [Paint], literal: Rgba) {
   require is_chain(palette, links) and links[links.size - 1].source == :literal(literal)
   claim color_of(palette, links[0], links.size - 1) == faded_by(links, literal)
 
-  if links.size > 1 {
-    prove refers_to(palette, links[0], links[1])
-    chain_gives_color(palette, links[1..], literal)
-  }
+  if links.size > 1 { chain_gives_color(palette, links[1..], literal) }
 }
 
 // Whether a chain's last link is an alias of nothing, or of the link at `back`.
@@ -37,8 +34,6 @@ proof fn no_color_within(palette: Palette, links: [Paint], back: Int, at: Int, h
   require is_dead_end(palette, links, back) and 0 <= at < links.size and hops >= 0
   claim color_of(palette, links[at], hops) is none
   decreases hops
-
-  prove if at + 1 < links.size { refers_to(palette, links[at], links[at + 1]) }
 
   if hops > 0 {
     no_color_within(palette, links, back, if at + 1 < links.size { at + 1 } else { back }, hops - 1)

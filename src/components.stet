@@ -68,15 +68,7 @@ fn index_by_parent(variants: [Variant]) -> Index {
   }
 
   var index = Index()
-  for at, variant in variants {
-    invariant every parent: Parent {
-      every inner: Size {
-        is_listed(index, parent, inner) == (inner < at and variants[inner].parents.has(parent))
-      }
-    }
-
-    list_under(edit index, variant.parents, at)
-  }
+  for at, variant in variants { list_under(edit index, variant.parents, at) }
 
   index
 }

@@ -66,9 +66,8 @@ pub fn Backgrounds.new(take surfaces: List<Surface>) -> Backgrounds {
   // The map keeps its order, so its entries from `next` on are the search's queue.
   var next = 0
   while next < found.size {
-    invariant 0 <= next <= found.size
+    // Each spot is real, and those that have left the queue lead to none that is missing.
     invariant every at in 0..found.size { is_derived(surfaces, found, at) }
-    invariant has_roots(surfaces, found, surfaces.size)
     invariant every at in 0..next { has_all_inside(surfaces, found, found.key_at(at)) }
 
     note_all_inside(surfaces, edit found, next)
@@ -83,11 +82,7 @@ fn group_by_surface(spots: [Spot], surface_count: Size) -> List<List<Rgb>> {
   claim is_grouping(result, spots, surface_count)
 
   var groups = List.filled(surface_count, List<Rgb>())
-  for done, spot in spots {
-    invariant is_grouping(groups, spots[..done], surface_count)
-
-    groups[spot.surface].push(spot.background)
-  }
+  for spot in spots { groups[spot.surface].push(spot.background) }
 
   groups
 }
@@ -110,8 +105,6 @@ fn note_all_inside(surfaces: [Surface], edit found: Found, parent: Size) {
   outer = found.key_at(parent)
   children = surfaces[outer.surface].children
   for done, child in children {
-    invariant extends(found, old found)
-    invariant every at in 0..found.size { is_derived(surfaces, found, at) }
     invariant every each in children[..done] { found.has(inner_spot(surfaces, outer, each)) }
 
     note(edit found, inner_spot(surfaces, outer, child), parent)

@@ -61,7 +61,6 @@ proof fn traced_is_real(backgrounds: Backgrounds, at: Int) {
   claim spot_of(backgrounds.surfaces, traced(backgrounds.found, at)) == backgrounds.found.key_at(at)
 
   decreases at
-  prove is_derived(backgrounds.surfaces, backgrounds.found, at)
 
   if backgrounds.found.value_at(at) is some(parent) { traced_is_real(backgrounds, parent) }
 }

@@ -86,9 +86,7 @@ fn broken_aliases(palette: Palette, paints: [Paint]) -> List<Mistake> {
   claim result.is_empty() == every paint in paints { not is_broken(palette, paint) }
 
   var mistakes = List<Mistake>()
-  for at, paint in paints {
-    invariant mistakes.is_empty() == every each in paints[..at] { not is_broken(palette, each) }
-
+  for paint in paints {
     _ = aliases.resolve(palette, paint) catch broken { mistakes.push(explain(broken)) }
   }
 

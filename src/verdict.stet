@@ -44,7 +44,6 @@ pub fn judge(
 
   possible = backgrounds.of(surface)
   pairs = possible.map(background => judge_pair(ink, background, formula, minimum))
-  prove every at in 0..possible.size { pairs[at].background == possible[at] }
   prove every path: List<Size> {
     if spot_of(backgrounds.surfaces, path) is some(spot) and spot.surface == surface {
       possible.has(spot.background)

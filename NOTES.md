@@ -16,3 +16,19 @@
 4. A missing or circular alias is an error in every theme where it occurs, and in no other.
 5. The nesting, state and alias chain shown with a pair really do produce that pair.
 6. The command never succeeds while some text went unchecked.
+
+## Other rules
+- A broken alias is an error even in a color that nothing uses. So is a missing threshold that some
+  text needs. A theme with such an error has none of its text judged, but the other themes do.
+- A mistake that several colors depend on is reported once for each theme, where it was made.
+- Errors in a theme are part of the report, on standard output. A mistake that's independent of the
+  theme, such as bad syntax, goes to standard error, and the first one stops the run.
+- These are errors, since text would go unchecked: a component or a state that no root leads to, a
+  design with no theme, and a design with no text.
+- Two things of one kind can't have the same name in one block.
+- Nestings that give a component's state the same background count as one pair, which is shown with
+  one of the shortest. Its layers are listed from the innermost opaque one in.
+- Opacity belongs to a color. There is no way to fade a component together with its contents.
+- Contrast is compared with no rounding or tolerance, and is printed rounded down to two places.
+- If any step of the formula has no finite value for some pair, that text is an error, with no verdict.
+- A formula may nest 500 levels deep, counting each operator in a row and each call.

@@ -75,12 +75,7 @@ fn Subject.write(
 
   worst = pairs.min_by(pair => pair.contrast) else panic("a root leads to every variant")
   mark = if failing.is_empty() { "ok     " } else { "FAIL   " }
-  add(
-    "  {mark}{title}: lowest {rounded_down(worst.contrast)}, needs {@ink.minimum} ({@ink.threshold}), "
-  )
-  add(
-    "readable on {(pairs.size - failing.size).with_commas()} of {pairs.size.with_noun("background", "backgrounds")}\n"
-  )
+  add("  {mark}{title}: {sum_up(@ink, pairs, worst)}\n")
 
   listed = match show {
     :few => shortest_and_worst(failing, worst)
@@ -90,11 +85,16 @@ fn Subject.write(
 
   if not listed.is_empty() { add(chain) }
   for pair in listed { add(@describe(pair)) }
-  if listed.size < failing.size {
-    add(
-      "         and {(failing.size - listed.size).with_commas()} more, which --show failing lists\n"
-    )
+  unlisted = failing.size - listed.size
+  if unlisted > 0 {
+    add("         and {unlisted.with_commas()} more, which --show failing lists\n")
   }
+}
+
+fn sum_up(ink: Ink, pairs: [Pair], worst: Pair) -> Text {
+  readable = pairs.count(pair => pair.is_readable).with_commas()
+  "lowest {rounded_down(worst.contrast)}, needs {ink.minimum} ({ink.threshold}), "
+    + "readable on {readable} of {pairs.size.with_noun("background", "backgrounds")}"
 }
 
 fn shortest_and_worst(failing: [Pair], worst: Pair) -> List<Pair> {

@@ -13,7 +13,9 @@ data Theme { parent: Text?, overrides: Tokens }
 
 // Fails with the first Mistake. Aliases aren't followed yet, since they depend on the theme.
 pub fn parse(text: Str) -> Design {
-  var input = Reader(text.trim_prefix("\u{FEFF}"))
+  // An editor shows a lone CR as a line break, so a comment mustn't hide what follows one.
+  source = text.trim_prefix("\u{FEFF}").replace("\r\n", "\n").replace("\r", "\n")
+  var input = Reader(source)
   var formulas = Formulas(), common = Tokens {}, themes = Map<Text, Theme>()
   var component_names = Set<Text>(), variants = List<Variant>()
   while input.peek() is not none {

@@ -37,6 +37,12 @@ test "a file from Windows is read" {
   expect design.hex_of("light", "a") == "#112233"
 }
 
+test "a comment hides no text below it, however the lines end" {
+  lines = [any_formula, "theme light", "// Screens", any_screen]
+  design = parse(lines.join(each("\n", "\r\n", "\r")))
+  expect design.variants[0].labels["a"].line == 4
+}
+
 test "each mistake in a token or a theme is explained, with its line" {
   for (text, message) in [
     ("", "0: there is no `theme` to check"),

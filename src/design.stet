@@ -4,7 +4,7 @@ import ./components { Variant }
 import ./formula { Formula }
 import ./formula_parser { Formulas }
 import ./reader { Mistake, Reader }
-import ./tokens { Tokens }
+import ./tokens { Tokens, is_override }
 
 // `themes` has all of each theme's tokens, including those that it inherits.
 pub data Design { formula: Formula, themes: Map<Text, Tokens>, variants: List<Variant> }
@@ -72,9 +72,24 @@ fn read_theme(edit input: Reader, edit themes: Map<Text, Theme>) {
   themes[name] = Theme { parent, overrides }
 }
 
+// Whether a theme has its own tokens over those of the theme that it extends, or the common ones.
+spec fn inherits(complete: Map<Text, Tokens>, common: Tokens, name: Text, theme: Theme) -> Bool {
+  merged = complete.get(name) else return false
+  parent = theme.parent else return is_override(merged, common, theme.overrides)
+  complete.get(parent) is some(extended) and is_override(merged, extended, theme.overrides)
+}
+
 fn inherit(common: Tokens, themes: Map<Text, Theme>) -> Map<Text, Tokens> {
+  claim result.keys() == themes.keys()
+  claim every name, theme in themes { inherits(result, common, name, theme) }
+
   var complete = Map<Text, Tokens>()
   for name, theme in themes {
+    invariant complete.keys() == themes.keys()[..themes.size - _rest.size()]
+    invariant every at in 0..complete.size {
+      inherits(complete, common, themes.key_at(at), themes.value_at(at))
+    }
+
     inherited = if theme.parent is some(parent) { complete[parent] } else { common }
     complete[name] = inherited.overridden_by(theme.overrides)
   }

@@ -1,7 +1,7 @@
 // Applies one theme to the components, or says all that stands in the way.
 import ./aliases { Broken, Chain, Paint, Palette, color_of, is_broken }
 import ./color
-import ./components { Variant, may_sit_inside }
+import ./components { Label, Variant, may_sit_inside }
 import ./nesting { Backgrounds, Surface }
 import ./reader { Mistake }
 import ./tokens { Tokens }
@@ -23,6 +23,14 @@ spec fn is_chain_of(chain: Chain, palette: Palette, paint: Paint) -> Bool {
     and color_of(palette, paint, chain.links.size - 1) == chain.color
 }
 
+spec fn is_ink_of(ink: Ink, label: Label, tokens: Tokens) -> Bool {
+  is_chain_of(ink.chain, tokens.colors, label.paint)
+    and ink.line == label.line
+    and ink.threshold == label.threshold
+    and tokens.thresholds.get(label.threshold) is some(minimum)
+    and identical(ink.minimum, minimum)
+}
+
 spec fn is_look_of(look: Look, variant: Variant, tokens: Tokens) -> Bool {
   has_background = match variant.background {
     some(paint) => look.background is some(chain) and is_chain_of(chain, tokens.colors, paint)
@@ -30,7 +38,7 @@ spec fn is_look_of(look: Look, variant: Variant, tokens: Tokens) -> Bool {
   }
 
   has_background and look.inks.size == variant.labels.size and every at, ink in look.inks {
-    is_chain_of(ink.chain, tokens.colors, variant.labels.value_at(at).paint)
+    ink.name == variant.labels.key_at(at) and is_ink_of(ink, variant.labels.value_at(at), tokens)
   }
 }
 
@@ -50,7 +58,8 @@ pub fn Scene.new(variants: [Variant], tokens: Tokens) -> Scene {
       }
   }
 
-  // Each surface and each piece of text has the color that its aliases lead to in this theme.
+  // Each surface and each piece of text has the color that its aliases lead to in this theme, and
+  // each text has the value that its own threshold has there.
   claim if succeeds {
     result.looks.size == variants.size and every at, look in result.looks {
       is_look_of(look, variants[at], tokens) and result.backgrounds.surfaces[at].fill == look.fill()

@@ -5,11 +5,20 @@ import ./reader { Mistake, Reader }
 
 pub data Tokens { colors: Palette = Map(), thresholds: Map<Text, F64> = Map() }
 
+// Whether `merged` has each token of `overrides`, the rest of those of `inherited`, and no others.
+pub spec fn is_override(merged: Tokens, inherited: Tokens, overrides: Tokens) -> Bool {
+  every name: Text {
+    merged.colors.get(name) == (overrides.colors.get(name) else inherited.colors.get(name))
+      and identical(
+        merged.thresholds.get(name),
+        overrides.thresholds.get(name) else inherited.thresholds.get(name),
+      )
+  }
+}
+
 // Aliases stay unresolved here, so one that is inherited follows its target's override.
 pub fn Tokens.overridden_by(self, overrides: Tokens) -> Tokens {
-  claim every name: Text {
-    result.colors.get(name) == (overrides.colors.get(name) else @colors.get(name))
-  }
+  claim is_override(result, self, overrides)
 
   var merged = self
   for name, paint in overrides.colors { merged.colors[name] = paint }

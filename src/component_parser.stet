@@ -86,6 +86,20 @@ fn read_parent(edit input: Reader) -> Parent {
 
 // A state keeps whatever it doesn't change. If it says `root` or `inside`, that replaces both.
 fn variant_of(component: Str, state: Str, base: Block, changes: Block) -> Variant {
+  claim result.component == component and result.state == state
+  claim result.background == (changes.background else base.background)
+
+  // No text is lost in a state, and none is made up.
+  claim every name: Text {
+    result.labels.get(name) == (changes.labels.get(name) else base.labels.get(name))
+  }
+
+  claim if not changes.is_root and changes.parents.size == 0 {
+    result.is_root == base.is_root and result.parents == base.parents
+  } else {
+    result.is_root == changes.is_root and result.parents == changes.parents
+  }
+
   placed = if changes.is_root or not changes.parents.is_empty() { changes } else { base }
   var labels = base.labels
   for name, label in changes.labels { labels[name] = label }

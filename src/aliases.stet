@@ -37,6 +37,11 @@ pub spec fn is_broken(palette: Palette, paint: Paint) -> Bool {
   every hops: Size { color_of(palette, paint, hops) is none }
 }
 
+// A paint's color in a theme. `resolve` claims that this is none just when the paint is broken.
+pub spec fn color_in(palette: Palette, paint: Paint) -> Rgba? {
+  color_of(palette, paint, palette.size)
+}
+
 spec fn refers_to(palette: Palette, from: Paint, to: Paint) -> Bool {
   from.source is :alias(name) and palette.get(name) == to
 }
@@ -60,6 +65,7 @@ pub fn resolve(palette: Palette, paint: Paint) -> Chain {
       and color_of(palette, paint, result.links.size - 1) == result.color
   }
 
+  claim if succeeds { color_in(palette, paint) == result.color }
   claim fails == is_broken(palette, paint)
   claim if fails Broken(broken) { is_cause(palette, broken) }
   claim terminates
@@ -74,6 +80,8 @@ pub fn resolve(palette: Palette, paint: Paint) -> Chain {
     match last.source {
       :literal(literal) => {
         proof chain_gives_color(palette, links, literal)
+        proof pigeonhole(seen.keys(), name => name, palette.keys())
+        proof more_hops_agree(palette, paint, links.size - 1, palette.size)
         return Chain { color: fade_along(links, literal), links }
       }
       :alias(name) => {

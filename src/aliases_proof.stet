@@ -13,6 +13,16 @@ proof fn chain_gives_color(palette: Palette, links: [Paint], literal: Rgba) {
   if links.size > 1 { chain_gives_color(palette, links[1..], literal) }
 }
 
+proof fn more_hops_agree(palette: Palette, paint: Paint, hops: Int, more: Int) {
+  require hops <= more and color_of(palette, paint, hops) is not none
+  claim color_of(palette, paint, more) == color_of(palette, paint, hops)
+  decreases max(hops, 0)
+
+  if paint.source is :alias(name) and palette.get(name) is some(target) {
+    more_hops_agree(palette, target, hops - 1, more - 1)
+  }
+}
+
 // Whether a chain's last link is an alias of nothing, or of the link at `back`.
 spec fn is_dead_end(palette: Palette, links: [Paint], back: Int) -> Bool {
   is_chain(palette, links)

@@ -1,7 +1,8 @@
 // Applies one theme to the components, or says all that stands in the way.
-import ./aliases { Broken, Chain, Paint, Palette, color_of, is_broken }
+import ./aliases { Broken, Chain, Paint, Palette, color_in, color_of, is_broken }
 import ./color
 import ./components { Label, Variant, may_sit_inside }
+import ./meaning { fill_of, is_sound, is_supplied }
 import ./nesting { Backgrounds, Surface }
 import ./reader { Mistake }
 import ./tokens { Tokens }
@@ -21,6 +22,7 @@ spec fn is_chain_of(chain: Chain, palette: Palette, paint: Paint) -> Bool {
   aliases.is_chain(palette, chain.links)
     and chain.links[0] == paint
     and color_of(palette, paint, chain.links.size - 1) == chain.color
+    and color_in(palette, paint) == chain.color
 }
 
 spec fn is_ink_of(ink: Ink, label: Label, tokens: Tokens) -> Bool {
@@ -43,6 +45,10 @@ spec fn is_look_of(look: Look, variant: Variant, tokens: Tokens) -> Bool {
 }
 
 pub fn Scene.new(variants: [Variant], tokens: Tokens) -> Scene {
+  // A sound theme is never refused, and any other always is, with some mistake to show for it.
+  claim succeeds == is_sound(variants, tokens)
+  claim if fails Unusable(unusable) { unusable.mistakes.size > 0 }
+
   // A theme with a missing or circular alias is never used, even if no component needs that color.
   claim if succeeds {
     every _, paint in tokens.colors { not is_broken(tokens.colors, paint) }
@@ -66,7 +72,7 @@ pub fn Scene.new(variants: [Variant], tokens: Tokens) -> Scene {
     }
   }
 
-  paints = tokens.colors.values() + variants.flat_map(paints_of)
+  paints = all_paints(variants, tokens.colors)
   refuse_if_any(broken_aliases(tokens.colors, paints) + missing_thresholds(variants, tokens))
   looks = variants.map(variant => look_of(variant, tokens))
   refuse_if_any(see_through_roots(variants, looks))
@@ -81,11 +87,30 @@ pub fn Scene.new(variants: [Variant], tokens: Tokens) -> Scene {
 
 // Many colors may depend on one mistake, which is reported once.
 fn refuse_if_any(mistakes: [Mistake]) {
+  claim succeeds == mistakes.is_empty()
+  claim if fails Unusable(unusable) { unusable.mistakes.size > 0 }
+
   if mistakes.is_empty() { return }
   fail Unusable { mistakes: Set.of(mistakes).into_list().sorted_by(mistake => mistake.line else 0) }
 }
 
+spec fn is_painted_with(variant: Variant, paint: Paint) -> Bool {
+  variant.background == paint or any _, label in variant.labels { label.paint == paint }
+}
+
+fn all_paints(variants: [Variant], palette: Palette) -> List<Paint> {
+  claim every paint: Paint {
+    result.has(paint)
+      == (any _, named in palette { named == paint }
+        or any variant in variants { is_painted_with(variant, paint) })
+  }
+
+  palette.values() + variants.flat_map(paints_of)
+}
+
 fn paints_of(variant: Variant) -> List<Paint> {
+  claim every paint: Paint { result.has(paint) == is_painted_with(variant, paint) }
+
   var paints = variant.labels.map((_, label) => label.paint)
   if variant.background is some(paint) { paints.push(paint) }
   paints
@@ -120,6 +145,10 @@ fn explain(broken: Broken) -> Mistake {
 }
 
 fn missing_thresholds(variants: [Variant], tokens: Tokens) -> List<Mistake> {
+  claim result.is_empty() == every variant in variants {
+    every _, label in variant.labels { tokens.thresholds.has(label.threshold) }
+  }
+
   variants
     .flat_map(variant => variant.labels.values())
     .filter(label => not tokens.thresholds.has(label.threshold))
@@ -130,6 +159,11 @@ fn missing_thresholds(variants: [Variant], tokens: Tokens) -> List<Mistake> {
 }
 
 fn see_through_roots(variants: [Variant], looks: [Look]) -> List<Mistake> {
+  proved require looks.size == variants.size
+  claim result.is_empty() == every at, variant in variants {
+    if variant.is_root { looks[at].fill().alpha == 255 }
+  }
+
   var mistakes = List<Mistake>()
   for at, variant in variants {
     if not variant.is_root or looks[at].fill().is_opaque() { continue }

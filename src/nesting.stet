@@ -118,6 +118,15 @@ pub proof fn nothing_is_missed(backgrounds: Backgrounds, nesting: [Size]) {
   if nesting.size > 1 { nothing_is_missed(backgrounds, nesting[..nesting.size - 1]) }
 }
 
+// No background is invented: this nesting produces any spot that was found.
+pub spec fn witness(backgrounds: Backgrounds, spot: Spot) -> [Size] {
+  claim if backgrounds.found.has(spot) { spot_of(backgrounds.surfaces, result) == spot }
+
+  at = backgrounds.found.position(spot) else return []
+  proof traced_is_real(backgrounds, at)
+  traced(backgrounds.found, at)
+}
+
 // Returns every background that a surface can have.
 pub fn Backgrounds.of(self, surface: Size) -> [Rgb] {
   require surface < @surfaces.size

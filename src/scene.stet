@@ -1,9 +1,11 @@
 // Applies one theme to the components, or says all that stands in the way.
+part scene_proof
+
 import ./aliases { Broken, Chain, Paint, Palette, color_in, color_of, is_broken }
 import ./color
 import ./components { Label, Variant, may_sit_inside }
-import ./meaning { fill_of, is_sound, is_supplied }
-import ./nesting { Backgrounds, Surface }
+import ./meaning { Nesting, background_of, can_have, fill_of, is_sound }
+import ./nesting { Backgrounds, Spot, Surface, spot_of }
 import ./reader { Mistake }
 import ./tokens { Tokens }
 
@@ -44,6 +46,16 @@ spec fn is_look_of(look: Look, variant: Variant, tokens: Tokens) -> Bool {
   }
 }
 
+pub spec fn is_scene_of(scene: Scene, variants: [Variant], tokens: Tokens) -> Bool {
+  scene.looks.size == variants.size
+    and every at, look in scene.looks { is_look_of(look, variants[at], tokens) }
+    and are_surfaces_of(scene.backgrounds.surfaces, variants, tokens.colors)
+    and every spot: Spot {
+      scene.backgrounds.found.has(spot)
+        == can_have(variants, tokens.colors, spot.surface, spot.background)
+    }
+}
+
 pub fn Scene.new(variants: [Variant], tokens: Tokens) -> Scene {
   // A sound theme is never refused, and any other always is, with some mistake to show for it.
   claim succeeds == is_sound(variants, tokens)
@@ -72,6 +84,9 @@ pub fn Scene.new(variants: [Variant], tokens: Tokens) -> Scene {
     }
   }
 
+  // So the backgrounds that are found are just those that the design means.
+  claim if succeeds { is_scene_of(result, variants, tokens) }
+
   paints = all_paints(variants, tokens.colors)
   refuse_if_any(broken_aliases(tokens.colors, paints) + missing_thresholds(variants, tokens))
   looks = variants.map(variant => look_of(variant, tokens))
@@ -82,7 +97,14 @@ pub fn Scene.new(variants: [Variant], tokens: Tokens) -> Scene {
     Surface { fill: looks[at].fill(), is_root: variants[at].is_root, children: children[at] }
   })
 
-  Scene { looks, backgrounds: Backgrounds(surfaces) }
+  backgrounds = Backgrounds(surfaces)
+  prove every spot: Spot {
+    backgrounds.found.has(spot) == can_have(variants, tokens.colors, spot.surface, spot.background)
+  } by {
+    found_is_declared(backgrounds, variants, tokens.colors, spot)
+  }
+
+  Scene { looks, backgrounds }
 }
 
 // Many colors may depend on one mistake, which is reported once.

@@ -2,7 +2,8 @@
 // and exit codes are stated in these terms. Nothing here runs, or mentions the search.
 import ./aliases { Palette, color_in, is_broken }
 import ./color { Rgb, Rgba }
-import ./components { Variant, may_sit_inside }
+import ./components { Label, Variant, may_sit_inside }
+import ./design { Design }
 import ./tokens { Tokens }
 
 // The color that a variant lays over whatever is behind it.
@@ -52,5 +53,56 @@ pub spec fn can_have(variants: [Variant], palette: Palette, at: Int, background:
 
   any nesting: Nesting {
     nesting.path.last() == at and background_of(variants, palette, nesting.path) == background
+  }
+}
+
+// The formula's value for a text as it's seen on a background, if it has one.
+pub spec fn contrast_of(checked: Design, tokens: Tokens, label: Label, background: Rgb) -> F64? {
+  ink = try color_in(tokens.colors, label.paint)
+  checked.formula.value(ink.over(background), background)
+}
+
+// Whether a text reaches the value that its own threshold has in this theme.
+pub spec fn is_readable_on(checked: Design, tokens: Tokens, label: Label, background: Rgb) -> Bool {
+  contrast_of(checked, tokens, label, background) is some(contrast)
+    and tokens.thresholds.get(label.threshold) is some(minimum)
+    and contrast >= minimum
+}
+
+// Whether the text in the variant at a position has some background, and a contrast on each.
+pub spec fn has_verdict(checked: Design, tokens: Tokens, at: Int, label: Label) -> Bool {
+  opaque
+
+  any background: Rgb { can_have(checked.variants, tokens.colors, at, background) }
+    and every background: Rgb {
+      if can_have(checked.variants, tokens.colors, at, background) {
+        contrast_of(checked, tokens, label, background) is not none
+      }
+    }
+}
+
+// Whether some declared nesting makes the text in the variant at a position unreadable.
+pub spec fn can_be_unreadable(checked: Design, tokens: Tokens, at: Int, label: Label) -> Bool {
+  opaque
+
+  any background: Rgb {
+    can_have(checked.variants, tokens.colors, at, background)
+      and not is_readable_on(checked, tokens, label, background)
+  }
+}
+
+// Whether a theme is sound, and every text in it can be judged.
+pub spec fn is_checkable(checked: Design, tokens: Tokens) -> Bool {
+  is_sound(checked.variants, tokens) and every at, variant in checked.variants {
+    every _, label in variant.labels { has_verdict(checked, tokens, at, label) }
+  }
+}
+
+// Whether a theme is sound, and some text in it can be judged and fails.
+pub spec fn has_failure(checked: Design, tokens: Tokens) -> Bool {
+  is_sound(checked.variants, tokens) and any at, variant in checked.variants {
+    any _, label in variant.labels {
+      has_verdict(checked, tokens, at, label) and can_be_unreadable(checked, tokens, at, label)
+    }
   }
 }

@@ -1,12 +1,17 @@
 // Checks each piece of text in each theme, and writes what it finds.
+part report_proof
+
 import io
 import ./aliases
 import ./color { Rgb }
+import ./components { Label }
 import ./design { Design }
 import ./formula { Formula }
+import ./meaning { can_be_unreadable, has_failure, has_verdict, is_checkable }
 import ./nesting { Spot }
-import ./scene { Ink, Scene }
-import ./verdict { Pair, Unjudged }
+import ./scene { Ink, Scene, is_ink_of, is_scene_of }
+import ./tokens { Tokens }
+import ./verdict { Pair, Unjudged, reaches }
 
 // Which pairs are listed in full, below the line that sums up each piece of text.
 pub type Show =
@@ -16,31 +21,81 @@ pub type Show =
 
 const few_pairs = 5
 
-pub data Tally { readable: Int = 0, failing: Int = 0, errors: Int = 0 }
+pub data Tally { readable: Size = 0, failing: Size = 0, errors: Size = 0 }
 
 // The report can be far larger than the design, so it's passed to `add` a piece at a time.
 pub fn write(checked: Design, show: Show, add: fn([u8]) fails io.Error) -> Tally {
+  claim if succeeds {
+    (result.errors == 0) == every _, tokens in checked.themes { is_checkable(checked, tokens) }
+  }
+
+  claim if succeeds {
+    (result.failing > 0) == any _, tokens in checked.themes { has_failure(checked, tokens) }
+  }
+
   var tally = Tally {}
   for theme, tokens in checked.themes {
     add("theme {theme}\n")
-    themed = Scene(checked.variants, tokens) catch unusable {
-      for mistake in unusable.mistakes { add("  ERROR  {mistake}\n") }
-      add("         No text was checked in this theme.\n\n")
-      tally.errors += unusable.mistakes.size
-      continue
-    }
-
-    for surface, look in themed.looks {
-      for ink in look.inks {
-        Subject { scene: themed, surface, ink }.write(checked.formula, show, edit tally, add)
-      }
-    }
-
+    write_theme(checked, tokens, show, edit tally, add)
     add("\n")
   }
 
   add(tally.summary())
   tally
+}
+
+fn write_theme(
+  checked: Design,
+  tokens: Tokens,
+  show: Show,
+  edit tally: Tally,
+  add: fn([u8]) fails io.Error,
+) {
+  claim if succeeds {
+    (tally.errors == 0) == (old tally.errors == 0 and is_checkable(checked, tokens))
+  }
+
+  claim if succeeds {
+    (tally.failing > 0) == (old tally.failing > 0 or has_failure(checked, tokens))
+  }
+
+  themed = Scene(checked.variants, tokens) catch unusable {
+    for mistake in unusable.mistakes { add("  ERROR  {mistake}\n") }
+    add("         No text was checked in this theme.\n")
+    tally.errors += unusable.mistakes.size
+    return
+  }
+
+  for surface, look in themed.looks {
+    invariant (tally.errors == 0)
+      == (old tally.errors == 0 and every at in 0..surface {
+        every _, label in checked.variants[at].labels { has_verdict(checked, tokens, at, label) }
+      })
+
+    invariant (tally.failing > 0)
+      == (old tally.failing > 0 or any at in 0..surface {
+        any _, label in checked.variants[at].labels {
+          has_verdict(checked, tokens, at, label) and can_be_unreadable(checked, tokens, at, label)
+        }
+      })
+
+    spec before = tally
+    spec labels = checked.variants[surface].labels
+    for done, ink in look.inks {
+      invariant (tally.errors == 0)
+        == (before.errors == 0
+          and every at in 0..done { has_verdict(checked, tokens, surface, labels.value_at(at)) })
+      invariant (tally.failing > 0)
+        == (before.failing > 0 or any at in 0..done {
+          has_verdict(checked, tokens, surface, labels.value_at(at))
+            and can_be_unreadable(checked, tokens, surface, labels.value_at(at))
+        })
+
+      subject = Subject { scene: themed, surface, ink }
+      proof subject_is_label(subject, checked, tokens, labels.value_at(done))
+      subject.write(checked.formula, show, edit tally, add)
+    }
+  }
 }
 
 fn Tally.summary(self) -> Text {
@@ -59,6 +114,14 @@ fn Subject.write(
   edit tally: Tally,
   add: fn([u8]) fails io.Error,
 ) {
+  claim if succeeds {
+    (tally.errors == 0) == (old tally.errors == 0 and @is_judged(formula))
+  }
+
+  claim if succeeds {
+    (tally.failing > 0) == (old tally.failing > 0 or (@is_judged(formula) and @can_fail(formula)))
+  }
+
   title = "{@scene.looks[@surface].name} / {@ink.name} (line {@ink.line})"
   chain = "         text: {aliases.describe(@ink.chain.links)}\n"
   pairs = verdict.judge(

@@ -27,7 +27,7 @@ spec fn is_chain_of(chain: Chain, palette: Palette, paint: Paint) -> Bool {
     and color_in(palette, paint) == chain.color
 }
 
-spec fn is_ink_of(ink: Ink, label: Label, tokens: Tokens) -> Bool {
+pub spec fn is_ink_of(ink: Ink, label: Label, tokens: Tokens) -> Bool {
   is_chain_of(ink.chain, tokens.colors, label.paint)
     and ink.line == label.line
     and ink.threshold == label.threshold

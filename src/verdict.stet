@@ -11,7 +11,7 @@ pub data Unjudged { background: Rgb, reason: Undefined }
 
 // What has to be true of text on a background, for the designers to accept it.
 pub spec fn reaches(formula: Formula, ink: Rgba, background: Rgb, minimum: F64) -> Bool {
-  formula.contrast(ink.over(background), background) returns contrast and contrast >= minimum
+  formula.value(ink.over(background), background) is some(contrast) and contrast >= minimum
 }
 
 // Returns a pair for each background that the surface can have.
@@ -30,6 +30,27 @@ pub fn judge(
       backgrounds.found.has(Spot { surface, background: pair.background })
         and pair.text == ink.over(pair.background)
         and pair.is_readable == reaches(formula, ink, pair.background, minimum)
+    }
+  }
+
+  // Each pair has the formula's own value, and text is only left unjudged where there is none.
+  claim if succeeds {
+    every pair in result {
+      formula.value(pair.text, pair.background) is some(contrast)
+        and identical(pair.contrast, contrast)
+    }
+  }
+
+  claim if fails Unjudged(unjudged) {
+    backgrounds.found.has(Spot { surface, background: unjudged.background })
+      and formula.value(ink.over(unjudged.background), unjudged.background) is none
+  }
+
+  claim if succeeds {
+    every background: Rgb {
+      if backgrounds.found.has(Spot { surface, background }) {
+        any pair in result { pair.background == background }
+      }
     }
   }
 

@@ -13,6 +13,11 @@ data Theme { parent: Text?, overrides: Tokens }
 
 // Fails with the first Mistake. Aliases aren't followed yet, since they depend on the theme.
 pub fn parse(text: Str) -> Design {
+  // A design can't pass just because it has nothing to check.
+  claim if succeeds {
+    result.themes.size > 0 and any variant in result.variants { variant.labels.size > 0 }
+  }
+
   // An editor shows a lone CR as a line break, so a comment mustn't hide what follows one.
   source = text.trim_prefix("\u{FEFF}").replace("\r\n", "\n").replace("\r", "\n")
   var input = Reader(source)

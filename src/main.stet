@@ -5,6 +5,7 @@ import cli
 import io
 import system
 import ./design
+import ./meaning { can_show_unreadable_text, is_sound, outcome }
 import ./report { Show, Tally }
 
 // Checks that the text in a design file is readable in every theme, state and nesting.
@@ -32,6 +33,32 @@ fn exit_code(tally: Tally) -> u8 {
 }
 
 fn main() -> u8 {
+  // The design is what the file on the command line holds.
+  claim before design.parse(source) {
+    any cli.read<Options>(_, _, _, _, _) returned given {
+      any io.read_text(path, _) returned contents {
+        path == given.file.path() and source == contents
+      }
+    }
+  }
+
+  // Once a design is read, the exit code is the one that it means, unless the report was lost.
+  claim every design.parse(_) returned checked {
+    result == if io.with_stdout returned _ { outcome(checked) } else { 3 }
+  }
+
+  // With no design it's 2. A wrong command line and `--help` are left to `cli.report`.
+  claim cli.read<Options> failed _ or design.parse returned _ or result == 2
+
+  // It never succeeds while a theme is unsound or text can be unreadable, and never fails a design
+  // for a background that can't occur.
+  claim every design.parse(_) returned checked {
+    if result == 0 or result == 1 {
+      every _, tokens in checked.themes { is_sound(checked.variants, tokens) }
+        and can_show_unreadable_text(checked) == (result == 1)
+    }
+  }
+
   options = cli.read<Options>("readable") catch e { return cli.report(e) }
   text = io.read_text(options.file.path()) catch e {
     return io.report(exit_unchecked, "readable: {e}")

@@ -106,3 +106,24 @@ pub spec fn has_failure(checked: Design, tokens: Tokens) -> Bool {
     }
   }
 }
+
+// The exit code that README.md promises for a design.
+pub spec fn outcome(checked: Design) -> Int {
+  if any _, tokens in checked.themes { not is_checkable(checked, tokens) } { return 2 }
+  if any _, tokens in checked.themes { has_failure(checked, tokens) } { 1 } else { 0 }
+}
+
+// Whether a borrower could meet unreadable text: in some theme, at the end of some declared
+// nesting.
+pub spec fn can_show_unreadable_text(checked: Design) -> Bool {
+  any _, tokens in checked.themes {
+    any nesting: Nesting {
+      background_of(checked.variants, tokens.colors, nesting.path) is some(background)
+        and nesting.path.last() is some(at)
+        and checked.variants.get(at) is some(innermost)
+        and any _, label in innermost.labels {
+          not is_readable_on(checked, tokens, label, background)
+        }
+    }
+  }
+}

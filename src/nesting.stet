@@ -118,6 +118,23 @@ pub proof fn nothing_is_missed(backgrounds: Backgrounds, nesting: [Size]) {
   if nesting.size > 1 { nothing_is_missed(backgrounds, nesting[..nesting.size - 1]) }
 }
 
+// Each outer part of a declared nesting is one too, with its last surface laid over the rest.
+pub proof fn each_step_blends(surfaces: [Surface], nesting: [Size], depth: Int) {
+  require spot_of(surfaces, nesting) is not none and 0 <= depth < nesting.size
+  claim surfaces.get(nesting[depth]) is some(surface)
+    and spot_of(surfaces, nesting[..depth + 1]) is some(spot)
+    and if depth == 0 {
+      spot.background == surface.fill.rgb
+    } else {
+      spot_of(surfaces, nesting[..depth]) is some(outer)
+        and spot.background == surface.fill.over(outer.background)
+    }
+
+  if depth < nesting.size - 1 {
+    each_step_blends(surfaces, nesting[..nesting.size - 1], depth)
+  }
+}
+
 // No background is invented: this nesting produces any spot that was found.
 pub spec fn witness(backgrounds: Backgrounds, spot: Spot) -> [Size] {
   claim if backgrounds.found.has(spot) { spot_of(backgrounds.surfaces, result) == spot }

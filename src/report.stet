@@ -9,6 +9,7 @@ import ./design { Design }
 import ./formula { Formula }
 import ./meaning { can_be_unreadable, has_failure, has_verdict, is_checkable }
 import ./nesting { Spot }
+import ./origin { Origin }
 import ./scene { Ink, Scene, is_ink_of, is_scene_of }
 import ./tokens { Tokens }
 import ./verdict { Pair, Unjudged, reaches }
@@ -180,18 +181,12 @@ fn Subject.describe_unjudged(self, unjudged: Unjudged) -> Text {
 
 // Gives the nesting, and then the layers that show, each with the color that it ends up as.
 fn Subject.describe_background(self, background: Rgb) -> Text {
-  path = @scene.backgrounds.nesting_of(Spot { surface: @surface, background })
-  surfaces = @scene.backgrounds.surfaces
-  bottom = path.find_last_where(surface => surfaces[surface].fill.is_opaque())
-    else panic("a root is opaque")
-
-  var lines = "           nesting: {path.map(surface => @scene.looks[surface].name).join(" > ")}\n"
-  var seen = surfaces[path[bottom]].fill.rgb
-  for surface in path[bottom..] {
-    look = @scene.looks[surface]
-    chain = look.background else continue
-    seen = chain.color.over(seen)
-    lines.add("           {seen.hex()} at {look.name}: {aliases.describe(chain.links)}\n")
+  Origin { path, layers } = Origin(@scene, Spot { surface: @surface, background })
+  names = path.map(surface => @scene.looks[surface].name)
+  var lines = "           nesting: {names.join(" > ")}\n"
+  for layer in layers {
+    chain = aliases.describe(layer.chain.links)
+    lines.add("           {layer.seen.hex()} at {names[layer.depth]}: {chain}\n")
   }
 
   lines

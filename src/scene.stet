@@ -16,7 +16,10 @@ pub data Ink { name: Text, line: Int, chain: Chain, threshold: Text, minimum: F6
 pub data Look { name: Text, background: Chain?, inks: List<Ink> }
 
 // `looks` and the surfaces of `backgrounds` are both in the order of the design's variants.
-pub data Scene { looks: List<Look>, backgrounds: Backgrounds }
+pub type Scene { pub readonly looks: List<Look>, pub readonly backgrounds: Backgrounds }
+  // The colors that are reported are the ones that the search blended.
+  claim @looks.size == @backgrounds.surfaces.size
+  claim every at, look in @looks { look.fill() == @backgrounds.surfaces[at].fill }
 
 pub data Unusable { mistakes: List<Mistake> }
 

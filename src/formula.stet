@@ -44,11 +44,14 @@ pub fn Formula.contrast(self, text: Rgb, background: Rgb) -> F64 {
 
 // The contrast, if it has a value. Claims name this, since they can't suppose that a call returns.
 pub fn Formula.value(self, text: Rgb, background: Rgb) -> F64? {
+  claim if result is some(contrast) { contrast.is_finite() }
+
   @contrast(text, background) catch _ { return none }
 }
 
 fn Formula.evaluate(self, expression: Expression, function_name: Str, slots: [F64]) -> F64 {
   max_depth max_nesting
+  claim if succeeds { result.is_finite() }
 
   value = match expression {
     :number(number) => number

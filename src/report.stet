@@ -123,6 +123,20 @@ fn Subject.write(
     (tally.failing > 0) == (old tally.failing > 0 or (@is_judged(formula) and @can_fail(formula)))
   }
 
+  // Text is marked `ok` just when no background makes it fail, and with the lowest value of them
+  // all.
+  claim every mark_for(_) returned mark {
+    mark == if @can_fail(formula) { "FAIL" } else { "ok" }
+  }
+
+  claim before sum_up(_, _, lowest) { @has_pair(formula, lowest) and @is_lowest(formula, lowest) }
+
+  // Each pair that's listed is real, and text that fails has some failing pair listed.
+  claim before Subject.describe(_, shown) { @has_pair(formula, shown) }
+  claim if succeeds and @is_judged(formula) and @can_fail(formula) {
+    any Subject.describe(_, shown) returned _ { not shown.is_readable }
+  }
+
   title = "{@scene.looks[@surface].name} / {@ink.name} (line {@ink.line})"
   chain = "         text: {aliases.describe(@ink.chain.links)}\n"
   pairs = verdict.judge(
@@ -134,12 +148,12 @@ fn Subject.write(
   }
 
   failing = pairs.filter(pair => not pair.is_readable)
+  prove failing.is_empty() == not @can_fail(formula)
   tally.failing += failing.size
   tally.readable += pairs.size - failing.size
 
   worst = pairs.min_by(pair => pair.contrast) else panic("a root leads to every variant")
-  mark = if failing.is_empty() { "ok     " } else { "FAIL   " }
-  add("  {mark}{title}: {sum_up(@ink, pairs, worst)}\n")
+  add("  {mark_for(failing).pad_end(7)}{title}: {sum_up(@ink, pairs, worst)}\n")
 
   listed = match show {
     :few => shortest_and_worst(failing, worst)
@@ -148,11 +162,23 @@ fn Subject.write(
   }
 
   if not listed.is_empty() { add(chain) }
-  for pair in listed { add(@describe(pair)) }
+  prove failing.is_empty() or any pair in listed { not pair.is_readable }
+  for done, pair in listed {
+    invariant if any each in listed[..done] { not each.is_readable } {
+      any Subject.describe(_, shown) returned _ { not shown.is_readable }
+    }
+
+    add(@describe(pair))
+  }
+
   unlisted = failing.size - listed.size
   if unlisted > 0 {
     add("         and {unlisted.with_commas()} more, which --show failing lists\n")
   }
+}
+
+fn mark_for(failing: [Pair]) -> Str {
+  if failing.is_empty() { "ok" } else { "FAIL" }
 }
 
 fn sum_up(ink: Ink, pairs: [Pair], worst: Pair) -> Text {
@@ -162,6 +188,12 @@ fn sum_up(ink: Ink, pairs: [Pair], worst: Pair) -> Text {
 }
 
 fn shortest_and_worst(failing: [Pair], worst: Pair) -> List<Pair> {
+  claim every pair in result {
+    identical(pair, worst) or any each in failing { identical(pair, each) }
+  }
+
+  claim failing.size == 0 or identical(result.first(), failing.first())
+
   var few = copy failing.first_items(few_pairs)
   if not worst.is_readable { few.push_unique(worst) }
   few

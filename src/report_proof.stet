@@ -19,6 +19,23 @@ spec fn Subject.can_fail(self, formula: Formula) -> Bool {
   }
 }
 
+spec fn Subject.has_pair(self, formula: Formula, pair: Pair) -> Bool {
+  @can_be_on(pair.background)
+    and pair.text == @ink.chain.color.over(pair.background)
+    and formula.value(pair.text, pair.background) is some(contrast)
+    and identical(pair.contrast, contrast)
+    and pair.is_readable == (contrast >= @ink.minimum)
+}
+
+spec fn Subject.is_lowest(self, formula: Formula, pair: Pair) -> Bool {
+  every background: Rgb {
+    if @can_be_on(background) {
+      formula.value(@ink.chain.color.over(background), background) is some(contrast)
+        and pair.contrast <= contrast
+    }
+  }
+}
+
 proof fn subject_is_label(subject: Subject, checked: Design, tokens: Tokens, label: Label) {
   require is_scene_of(subject.scene, checked.variants, tokens)
   require is_ink_of(subject.ink, label, tokens)

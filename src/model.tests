@@ -1,19 +1,35 @@
 // Compares whole reports with a slow, plain model of the spec, on generated designs. The model
 // calls none of the program's code.
 import ./design
-import ./report
+import ./report { Show, Tally }
 import ./samples { Color, Inside, Sample, Tokens, Words, hex }
 
-data Piece { name: Text, ink: Color, threshold: Int }
+// A color, with the line and the theme's block that it was written in.
+data Written { color: Color, line: Int, theme: Text? = none }
+
+data Piece { name: Text, ink: Written, threshold: Int }
 
 // A box in one state, with all that the state inherits.
-data Part { name: Text, is_root: Bool, parents: List<Text>, fill: Color?, texts: List<Piece> }
+data Part {
+  name: Text = "",
+  line: Int = 0,
+  is_root: Bool = false,
+  parents: List<Text> = [],
+  fill: Written? = none,
+  texts: List<Piece> = [],
+}
 
 // One theme of a sample.
-data World { parts: List<Part>, names: [Color?; 3], minimums: [u8?; 2] }
+data World { theme: Text, parts: List<Part>, names: List<Written?>, minimums: [u8?; 2], gap: u8? }
 
-// The end of a nesting. `at` is a position in `parts`.
+// One step of a nesting. `at` is a position in `parts`.
 data Place { at: Int, background: List<Int> }
+data Nesting { places: List<Place>, end: Place }
+
+// Returns the number of the first line after `after` that starts in this way.
+fn line_of(lines: [Str], after: Int, start: Str) -> Int {
+  after + 1 + (lines[after..].find_where(line => line.starts_with(start)) else panic("it's there"))
+}
 
 fn names_of(parent: Inside) -> List<Text> {
   match parent.when {
@@ -23,17 +39,21 @@ fn names_of(parent: Inside) -> List<Text> {
   }
 }
 
-fn Part.changed_by(self, block: samples.Block, name: Str) -> Part {
-  var changed = Part { ..self, name }
+fn Part.changed_by(self, block: samples.Block, name: Str, line: Int, lines: [Str]) -> Part {
+  var changed = Part { ..self, name, line }
   if block.has_own_place() {
     changed.is_root = block.is_root
     changed.parents = block.parents().flat_map(names_of)
   }
 
-  if block.fill is some(color) { changed.fill = color }
+  if block.fill is some(color) {
+    changed.fill = Written { color, line: line_of(lines, line, "background") }
+  }
+
   for n, each in block.texts {
     words = each else continue
-    piece = Piece { name: "w{n}", ink: words.ink, threshold: words.threshold }
+    ink = Written { color: words.ink, line: line_of(lines, line, "text w{n}") }
+    piece = Piece { name: "w{n}", ink, threshold: words.threshold }
     match changed.texts.find_where(kept => kept.name == piece.name) {
       some(at) => changed.texts[at] = piece
       none => changed.texts.push(piece)
@@ -43,12 +63,12 @@ fn Part.changed_by(self, block: samples.Block, name: Str) -> Part {
   changed
 }
 
-fn parts_of(sample: Sample) -> List<Part> {
-  blank = Part { name: "", is_root: false, parents: [], fill: none, texts: [] }
+fn parts_of(sample: Sample, lines: [Str]) -> List<Part> {
   var parts = List<Part>()
   for n, box in sample.boxes {
-    plain = blank.changed_by(box.plain, "box{n}")
-    parts += [plain, plain.changed_by(box.on, "box{n}:on")]
+    line = line_of(lines, 0, "component box{n}")
+    plain = Part {}.changed_by(box.plain, "box{n}", line, lines)
+    parts += [plain, plain.changed_by(box.on, "box{n}:on", line_of(lines, line, "state"), lines)]
   }
 
   parts
@@ -66,10 +86,12 @@ fn can_be_checked(parts: [Part]) -> Bool {
   reached.size == parts.size and parts.any(each => not each.texts.is_empty())
 }
 
-fn World.changed_by(self, tokens: Tokens) -> World {
-  var changed = self
+fn World.changed_by(self, tokens: Tokens, theme: Str?, lines: [Str]) -> World {
+  var changed = World { ..self, theme: theme else "light" }
+  start = if theme is some(name) { line_of(lines, 0, "theme {name}") } else { 0 }
   for n, each in tokens.colors {
-    if each is some(color) { changed.names[n] = color }
+    color = each else continue
+    changed.names[n] = Written { color, line: line_of(lines, start, "color c{n}"), theme }
   }
 
   for n, each in tokens.minimums {
@@ -79,33 +101,60 @@ fn World.changed_by(self, tokens: Tokens) -> World {
   changed
 }
 
-fn worlds_of(sample: Sample) -> List<World> {
-  blank = World { parts: parts_of(sample), names: [none; 3], minimums: [none; 2] }
-  light = blank.changed_by(sample.common)
-  dark = light.changed_by(sample.dark)
-  [light, dark, dark.changed_by(sample.outdoor)]
+fn worlds_of(sample: Sample, lines: [Str]) -> List<World> {
+  parts = parts_of(sample, lines)
+  blank = World {
+    theme: "",
+    parts,
+    names: [none, none, none],
+    minimums: [none; 2],
+    gap: sample.gap,
+  }
+
+  light = blank.changed_by(sample.common, none, lines)
+  dark = light.changed_by(sample.dark, "dark", lines)
+  [light, dark, dark.changed_by(sample.outdoor, "outdoor", lines)]
 }
 
 // Returns red, green, blue and alpha. With three names, a fourth alias must be going in a circle.
-fn World.resolve(self, color: Color, hops: Int = 0) -> List<Int>? {
-  base = match color.value {
+fn World.resolve(self, written: Written, hops: Int = 0) -> List<Int>? {
+  base = match written.color.value {
     :literal(literal) => literal.channels()
     :alias(_) if hops == 3 => return none
     :alias(name) => try @resolve(try @names[name], hops + 1)
   }
 
-  base[..3] + [nearest(base[3] * color.percent.value, 100)]
+  base[..3] + [nearest(base[3] * written.color.percent.value, 100)]
+}
+
+fn World.link(self, written: Written) -> Text {
+  base = match written.color.value {
+    :literal(literal) => hex(literal.channels()[..if literal.alpha is :opaque { 3 } else { 4 }])
+    :alias(n) => if @names[n]?.theme is some(theme) { "c{n} ({theme})" } else { "c{n}" }
+  }
+
+  if written.color.percent is :full { base } else { "{base} at {written.color.percent.value}%" }
+}
+
+fn World.target(self, written: Written) -> Written? {
+  :alias(name) = written.color.value else return none
+  @names[name]
+}
+
+fn World.chain(self, written: Written) -> Text {
+  target = @target(written) else return @link(written)
+  "{@link(written)} -> {@chain(target)}"
 }
 
 fn nearest(numerator: Int, denominator: Int) -> Int {
   (F64(numerator) / F64(denominator)).round().to_int() else panic("it's small")
 }
 
-fn World.is_opaque(self, fill: Color?) -> Bool {
+fn World.is_opaque(self, fill: Written?) -> Bool {
   fill is some(color) and @resolve(color) is some([_, _, _, 255])
 }
 
-fn World.paint(self, color: Color?, behind: [Int]) -> List<Int> {
+fn World.paint(self, color: Written?, behind: [Int]) -> List<Int> {
   top = @resolve(color else return copy behind) else panic("the theme is sound")
   List.filled_by(3, c => nearest(top[c] * top[3] + behind[c] * (255 - top[3]), 255))
 }
@@ -126,37 +175,62 @@ fn World.inside(self, outer: Place?) -> List<Place> {
   places
 }
 
-fn World.pair_at(self, place: Place, piece: Piece) -> Text {
-  behind = place.background
-  text = @paint(piece.ink, behind)
-  contrast = (text[0] + text[1] - behind[0] - behind[1]).abs()
-  minimum = @minimums[piece.threshold] else panic("the theme is sound")
-  outcome = if contrast >= minimum { "is readable" } else { "fails" }
-  "{hex(text)} on {hex(behind)} {outcome} at {contrast}.00"
-}
-
-fn World.pairs_at(self, place: Place) -> List<Text> {
-  inner = @parts[place.at]
-  inner.texts.map(piece => "{inner.name} / {piece.name} {@pair_at(place, piece)}")
-}
-
-fn World.pairs(self) -> List<Text> {
-  var places = Set<Place>(), waiting = @inside(none)
-  while waiting.pop() is some(place) {
-    if places.add(place) { waiting.append(@inside(place)) }
+// Returns every place, with the number of parts in its shortest nestings.
+fn World.depths(self) -> Map<Place, Int> {
+  var depths = Map<Place, Int>(), level = @inside(none), depth = 1
+  while not level.is_empty() {
+    fresh = Set.of(level.filter(place => not depths.has(place))).keys()
+    for place in fresh { depths[place] = depth }
+    level = fresh.flat_map(place => @inside(place))
+    depth += 1
   }
 
-  places.keys().flat_map(place => @pairs_at(place)).sorted()
+  depths
 }
 
 // Follows a reported nesting, each step of which has to be one that was declared.
-fn World.follow(self, nesting: Str) -> Place? {
-  var place: Place? = none
-  for name in nesting.split_text(" > ") {
-    place = try @inside(place).first_where(inner => @parts[inner.at].name == name)
+fn World.follow(self, names: Str) -> Nesting? {
+  var places = List<Place>()
+  for name in names.split_text(" > ") {
+    places.push(try @inside(places.last()).first_where(inner => @parts[inner.at].name == name))
   }
 
-  place
+  Nesting { end: try places.last(), places }
+}
+
+fn World.is_in_gap(self, place: Place) -> Bool {
+  @gap is some(green) and place.background[1] == green
+}
+
+// The program may choose any of the shortest nestings for a background. So this reads those that it
+// chose for a text, and expects just one for each background, the shortest first. A text that
+// can't be judged just has one that shows why.
+fn World.nestings_in(
+  self,
+  section: Str,
+  at: Int,
+  piece: Piece,
+  depths: Map<Place, Int>,
+) -> List<Nesting> {
+  var nestings = List<Nesting>(), is_below = false
+  for line in section.lines() {
+    if line.contains(" / ") { is_below = line.contains(@title(at, piece)) }
+    if is_below and line.trim().strip_prefix("nesting: ") is some(names) {
+      nestings.push(@follow(names) else panic("a nesting that's shown was declared"))
+    }
+  }
+
+  ends = nestings.map(each => each.end)
+  possible = depths.keys().filter(place => place.at == at)
+  if possible.any(place => @is_in_gap(place)) {
+    expect ends is [end] and end.at == at and @is_in_gap(end)
+  } else {
+    expect ends.size == possible.size and Set.of(ends) == Set.of(possible)
+  }
+
+  expect nestings.all(each => each.places.size == depths[each.end])
+  expect nestings.map(each => each.places.size).is_sorted()
+  nestings
 }
 
 fn World.is_sound(self) -> Bool {
@@ -169,30 +243,123 @@ fn World.is_sound(self) -> Bool {
     and @parts.all(each => not each.is_root or @is_opaque(each.fill))
 }
 
-fn World.expect_matches(self, section: Str) {
-  expect section.contains("ERROR") == not @is_sound()
-  var pairs = List<Text>(), title = ""
-  for line in section.lines().map(line => line.trim()) {
-    if line.contains(" / w") { title = line[7..].cut('(').0 }
-    if line.starts_with("#") and line.contains(" on #") { pairs.push("{title}{line}") }
-    if line.strip_prefix("nesting: ") is some(nesting) {
-      expect @follow(nesting) is some(place) and @pairs_at(place).has(pairs[pairs.size - 1])
+fn World.title(self, at: Int, piece: Piece) -> Text {
+  "{@parts[at].name} / {piece.name} (line {piece.ink.line})"
+}
+
+fn World.contrast(self, piece: Piece, nesting: Nesting) -> Int {
+  behind = nesting.end.background
+  text = @paint(piece.ink, behind)
+  (text[0] + text[1] - behind[0] - behind[1]).abs()
+}
+
+fn World.pair_lines(self, piece: Piece, nesting: Nesting, outcome: Str) -> Text {
+  var layers = ""
+  for place in nesting.places {
+    fill = @parts[place.at].fill else continue
+    if @is_opaque(fill) { layers.clear() }
+    layers.add("           {hex(place.background)} at {@parts[place.at].name}: {@chain(fill)}\n")
+  }
+
+  behind = nesting.end.background
+  names = nesting.places.map(place => @parts[place.at].name)
+  "         {hex(@paint(piece.ink, behind))} on {hex(behind)} {outcome}\n"
+    + "           nesting: {names.join(" > ")}\n{layers}"
+}
+
+fn World.text_lines(
+  self,
+  piece: Piece,
+  nestings: [Nesting],
+  show: Show,
+  edit tally: Tally,
+) -> Text {
+  title = @title(nestings[0].end.at, piece)
+  chain = "         text: {@chain(piece.ink)}\n"
+  if @is_in_gap(nestings[0].end) {
+    tally.errors += 1
+    return "  ERROR  {title}: a step of formula `contrast` has no finite value\n{chain}"
+      + @pair_lines(piece, nestings[0], "has no contrast")
+  }
+
+  minimum = @minimums[piece.threshold] else panic("the theme is sound")
+  failing = nestings.filter(each => @contrast(piece, each) < minimum)
+  worst = nestings.sorted_by(each => @contrast(piece, each))[0]
+  readable = nestings.size - failing.size
+  tally.readable += readable
+  tally.failing += failing.size
+
+  listed = match show {
+    :all => copy nestings
+    :failing => failing
+    :few => failing.filter(each => failing.first_items(5).has(each) or each == worst)
+  }
+
+  var lines = "  {if failing.is_empty() { "ok  " } else { "FAIL" }}   {title}: "
+    + "lowest {@contrast(piece, worst)}.00, needs {minimum} (t{piece.threshold}), readable on "
+    + "{readable.with_commas()} of {nestings.size.with_noun("background", "backgrounds")}\n"
+  if not listed.is_empty() { lines.add(chain) }
+  for each in listed {
+    contrast = @contrast(piece, each)
+    outcome = if contrast < minimum { "fails" } else { "is readable" }
+    lines.add(@pair_lines(piece, each, "{outcome} at {contrast}.00"))
+  }
+
+  more = failing.size - listed.size
+  if more > 0 {
+    lines.add("         and {more.with_commas()} more, which --show failing lists\n")
+  }
+
+  lines
+}
+
+// `section` is the program's own, with every pair listed. Only its nestings are read.
+fn World.theme_lines(self, section: Str, show: Show, edit tally: Tally) -> Text {
+  if not @is_sound() {
+    errors = section.lines().filter(line => line.starts_with("  ERROR  line "))
+    expect not errors.is_empty()
+    tally.errors += errors.size
+    return "{errors.join("\n")}\n         No text was checked in this theme.\n"
+  }
+
+  depths = @depths()
+  var lines = ""
+  for at, each in @parts {
+    for piece in each.texts {
+      lines.add(@text_lines(piece, @nestings_in(section, at, piece, depths), show, edit tally))
     }
   }
 
-  expect pairs.sorted() == if @is_sound() { @pairs() } else { List<Text>() }
+  lines
+}
+
+fn report_of(source: Str, show: Show) -> (Text, Tally) {
+  var written = List<u8>()
+  tally = report.write(design.parse(source), show, piece => written.extend(piece))
+  (written.into_text() else panic("a report is text"), tally)
 }
 
 fn expect_model_agrees(sample: Sample) {
-  if not can_be_checked(parts_of(sample)) {
-    expect design.parse(sample.source()) fails _
+  source = sample.source()
+  worlds = worlds_of(sample, source.lines())
+  if not can_be_checked(worlds[0].parts) {
+    expect design.parse(source) fails _
     return
   }
 
-  var written = List<u8>()
-  _ = report.write(design.parse(sample.source()), :all, piece => written.extend(piece))
-  sections = (written.utf8() else panic("a report is text")).split_text("\n\n").list()
-  for n, world in worlds_of(sample) { world.expect_matches(sections[n]) }
+  (in_full, _) = report_of(source, :all)
+  sections = in_full.split_text("\n\n").list()
+  for show in [Show.few, :failing, :all] {
+    var expected = "", tally = Tally {}
+    for n, world in worlds {
+      expected.add("theme {world.theme}\n{world.theme_lines(sections[n], show, edit tally)}\n")
+    }
+
+    expected.add("Checked {(tally.readable + tally.failing).with_noun("pair", "pairs")}: ")
+    expected.add("{tally.readable.with_commas()} readable, {tally.failing.with_commas()} failing, ")
+    expected.add("{tally.errors.with_noun("error", "errors")}.\n")
+    expect report_of(source, show) == (expected, tally)
+  }
 }
 
 test "reports match the model, on designs that may have parts with no root" (sample: Sample) {

@@ -35,8 +35,9 @@ pub data Block { is_root: Bool, inside: [Inside?; 3], fill: Color?, texts: [Word
 pub data Box { plain: Block, on: Block }
 pub data Tokens { colors: [Color?; 3], minimums: [u8?; 2] }
 
-// The light theme has just the common tokens, and the outdoor one extends the dark.
-pub data Sample { common: Tokens, dark: Tokens, outdoor: Tokens, boxes: [Box; 4] }
+// The light theme has just the common tokens, and the outdoor one extends the dark. The formula has
+// no value on a background whose green is `gap`.
+pub data Sample { common: Tokens, dark: Tokens, outdoor: Tokens, boxes: [Box; 4], gap: u8? }
 
 pub fn hex(channels: [Int]) -> Text { "#" + channels.map(n => n.hex(2)).join("").upper_ascii() }
 
@@ -95,17 +96,19 @@ fn opaque(fill: Color?) -> Color {
   Color { value: :literal(Literal { ..literal, alpha: :opaque }), percent: :full }
 }
 
+// Each declaration starts a line, so that the model can find it.
 pub fn Sample.source(self) -> Text {
+  gap = if @gap is some(green) { " + 0 / (b.green - {green})" } else { "" }
   var text = """
-    formula contrast(t: color, b: color) = abs(t.red + t.green - b.red - b.green)
+    formula contrast(t: color, b: color) = abs(t.red + t.green - b.red - b.green){gap}
     {@common.source()}
     theme light
-    theme dark \{ {@dark.source()} }
-    theme outdoor extends dark \{ {@outdoor.source()} }
+    theme dark \{\n{@dark.source()}}
+    theme outdoor extends dark \{\n{@outdoor.source()}}
 
     """
   for n, box in @boxes {
-    text.add("component box{n} \{ {box.plain.source()} state on \{ {box.on.source()} } }\n")
+    text.add("component box{n} \{\n{box.plain.source()}state on \{\n{box.on.source()}} }\n")
   }
 
   text

@@ -233,14 +233,51 @@ fn World.nestings_in(
   nestings
 }
 
-fn World.is_sound(self) -> Bool {
+// Tells the circle that a named color is on, from the first override on it, or else its first line.
+fn World.circle_from(self, first: Written) -> Text? {
+  var circle: List<Written> = [first]
+  while try @target(circle[circle.size - 1]) != first {
+    if circle.size == 3 { return none }
+    circle.push(try @target(circle[circle.size - 1]))
+  }
+
+  overrides = circle.filter(each => each.theme is not none)
+  starts = if overrides.is_empty() { circle } else { overrides }
+  if starts.map(each => each.line).min() != first.line { return none }
+
+  last = @link(circle[circle.size - 1])
+  links = [last] + circle[..circle.size - 1].map(each => @link(each))
+  "{links.join(" -> ")} -> {last.replace(" (dark)", "").replace(" (outdoor)", "")}"
+}
+
+// Returns each mistake once, with its line.
+fn World.mistakes(self) -> List<(Int, Text)> {
+  named = @names.filter_map(each => each)
   texts = @parts.flat_map(each => each.texts)
-  colors = @names.filter_map(each => each)
-    + @parts.filter_map(each => each.fill)
-    + texts.map(piece => piece.ink)
-  colors.all(color => @resolve(color) is not none)
-    and texts.all(piece => @minimums[piece.threshold] is not none)
-    and @parts.all(each => not each.is_root or @is_opaque(each.fill))
+  var found = Set<(Int, Text)>()
+  for written in named + @parts.filter_map(each => each.fill) + texts.map(piece => piece.ink) {
+    if written.color.value is :alias(n) and @names[n] is none {
+      found.add((written.line, "missing alias: there is no color `c{n}`"))
+    }
+  }
+
+  for written in named {
+    circle = @circle_from(written) else continue
+    found.add((written.line, "circular alias: {circle}"))
+  }
+
+  for piece in texts.filter(each => @minimums[each.threshold] is none) {
+    found.add((piece.ink.line, "there is no threshold `t{piece.threshold}`"))
+  }
+
+  if found.is_empty() { @see_through_roots() } else { found.keys().sorted() }
+}
+
+fn World.see_through_roots(self) -> List<(Int, Text)> {
+  @parts.filter(each => each.is_root and not @is_opaque(each.fill)).map(root => {
+    fill = root.fill.map(written => @chain(written)) else "none"
+    (root.line, "root `{root.name}` needs an opaque background, but has {fill}")
+  })
 }
 
 fn World.title(self, at: Int, piece: Piece) -> Text {
@@ -315,9 +352,8 @@ fn World.text_lines(
 
 // `section` is the program's own, with every pair listed. Only its nestings are read.
 fn World.theme_lines(self, section: Str, show: Show, edit tally: Tally) -> Text {
-  if not @is_sound() {
-    errors = section.lines().filter(line => line.starts_with("  ERROR  line "))
-    expect not errors.is_empty()
+  errors = @mistakes().map(((line, message)) => "  ERROR  line {line}: {message}")
+  if not errors.is_empty() {
     tally.errors += errors.size
     return "{errors.join("\n")}\n         No text was checked in this theme.\n"
   }

@@ -1,3 +1,4 @@
+import ./color { Rgb }
 import ./formula { Undefined }
 import ./helpers { rgb, wcag }
 
@@ -82,4 +83,62 @@ test "each mistake in a formula is explained" {
   ] {
     expect mistake_in("formula {text}") == message
   }
+}
+
+// The claims take the formula's value as given, so this compares it with plain arithmetic.
+table Sign | symbol: Str | strength: Int {
+  plus     | "+"         | 1
+  minus    | "-"         | 1
+  times    | "*"         | 2
+  over     | "/"         | 2
+}
+
+type Term =
+  | number(u8)
+  | text_green
+  | background_blue
+  | negative(Term)
+  | squared(Term)
+  | joined(Term, Sign, Term)
+  | helper(Term, Term)
+
+// Its parameters are of both kinds, and no two of them could be swapped unnoticed.
+const helper = "formula helper(x, c: color, y, d: color) = x - 2 * y + c.blue * d.red"
+
+// Has parentheses only if it binds less tightly than its place needs.
+fn Term.source(self, needed: Int = 0) -> Text {
+  (text, strength): (Text, Int) = match self {
+    :number(n) => ("{n}", 5)
+    :text_green => ("t.green", 5)
+    :background_blue => ("b.blue", 5)
+    :helper(x, y) => ("helper({x.source()}, b, {y.source()}, t)", 5)
+    :squared(base) => ("{base.source(5)} ^ 2", 4)
+    :negative(inner) => ("-{inner.source(3)}", 3)
+    :joined(left, sign, right) =>
+      ("{left.source(sign.strength)}{sign.symbol}{right.source(sign.strength + 1)}", sign.strength)
+  }
+
+  if strength < needed { "({text})" } else { text }
+}
+
+fn Term.value(self, t: Rgb, b: Rgb) -> F64? {
+  value = match self {
+    :number(n) => F64(n)
+    :text_green => F64(t.green)
+    :background_blue => F64(b.blue)
+    :helper(x, y) => try x.value(t, b) - 2.0 * try y.value(t, b) + F64(b.blue) * F64(t.red)
+    :squared(base) => (try base.value(t, b)).pow(2.0)
+    :negative(inner) => -(try inner.value(t, b))
+    :joined(x, :plus, y) => try x.value(t, b) + try y.value(t, b)
+    :joined(x, :minus, y) => try x.value(t, b) - try y.value(t, b)
+    :joined(x, :times, y) => try x.value(t, b) * try y.value(t, b)
+    :joined(x, :over, y) => try x.value(t, b) / try y.value(t, b)
+  }
+
+  if value.is_finite() { value } else { none }
+}
+
+test "a generated formula has the value that arithmetic gives" (term: Term, t: Rgb, b: Rgb) {
+  source = "{helper} formula contrast(t: color, b: color) = {term.source()} formula unused(x) = x"
+  expect parse(source).value(t, b) == term.value(t, b)
 }

@@ -100,3 +100,8 @@ test "a contrast is never shown as more than it is" {
   expect [4.499, 4.499999999999999, 4.5, 4.35, 0.001, -0.001, 21.0].map(n => rounded_down(n))
     == ["4.49", "4.49", "4.50", "4.35", "0.00", "-0.01", "21.00"]
 }
+
+test "a contrast is shown without its third decimal place" (thousandths: u32) {
+  whole = Int(thousandths)
+  expect rounded_down(F64(whole) / 1000.0) == "{whole / 1000}.{(whole / 10 % 100).zero_pad(2)}"
+}

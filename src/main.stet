@@ -76,5 +76,6 @@ fn main() -> u8 {
     return io.report(exit_output_lost, "readable: the report is incomplete: {e}")
   }
 
+  proof meaning.failure_is_unreadable_text(parsed)
   exit_code(tally)
 }

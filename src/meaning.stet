@@ -127,3 +127,7 @@ pub spec fn can_show_unreadable_text(checked: Design) -> Bool {
     }
   }
 }
+
+pub proof fn failure_is_unreadable_text(checked: Design) {
+  claim if outcome(checked) != 2 { can_show_unreadable_text(checked) == (outcome(checked) == 1) }
+}

@@ -57,7 +57,6 @@ pub fn Backgrounds.new(take surfaces: List<Surface>) -> Backgrounds {
 
   var found = Found()
   for root, surface in surfaces {
-    invariant every at in 0..found.size { is_derived(surfaces, found, at) }
     invariant has_roots(surfaces, found, root)
 
     if surface.is_root { note(edit found, root_spot(surfaces, root), none) }

@@ -41,6 +41,7 @@ proof fn found_is_declared(
       tried.path.last() != spot.surface
         or background_of(variants, palette, tried.path) != spot.background
     } by {
+      // A declared nesting is one of the surfaces too, and the search misses none of those.
       paths_agree(backgrounds.surfaces, variants, palette, tried.path)
       nesting.nothing_is_missed(backgrounds, tried.path)
     }

@@ -20,6 +20,7 @@
 ## Other rules
 - A broken alias is an error even in a color that nothing uses. So is a missing threshold that some
   text needs. A theme with such an error has none of its text judged, but the other themes do.
+- A see-through root is only reported once its theme has no broken alias or missing threshold.
 - A mistake that several colors depend on is reported once for each theme, where it was made.
 - Errors in a theme are part of the report, on standard output. A mistake that's independent of the
   theme, such as bad syntax, goes to standard error, and the first one stops the run.

@@ -73,23 +73,42 @@ component notice {
 
 ## What's proved, and what's tested
 
+The proofs start from the design as it was read from the file, and take the formula's value as given.
+They cover the runs that finish, so they don't rule out a crash or running out of memory.
+src/meaning.stet says what a design means, with no mention of how it's checked.
+
 Proved, for every design:
-- Blending and `at` follow the rounding rule, and a blended channel lies between the two it mixes.
-- When a piece of text is judged, there's a pair for the background of every declared nesting,
-  however deep, and for no other background. The nesting that's found for a pair is a declared one,
-  and produces its background.
-- A pair is marked readable just when the formula's value, for the blended text on that background,
-  reaches the threshold that it's given.
-- Following an alias always ends. It gives the color and the chain that the theme's definitions lead
-  to, and fails just when they lead to none. A theme's overrides win over the colors it inherits.
-- A theme in which some named color is missing its target or is circular is never used. In any theme
-  that is used, each background and text has the color that its aliases lead to.
+- **Exit codes.** A design gets 0 just when every theme is sound, and every text reaches its threshold
+  in every theme, state and declared nesting, however deep. It gets 1 just when all of that can be
+  judged, and some declared nesting makes some text fail. Otherwise it gets 2. If the report can't
+  be written, the code is 3 instead, and a file that can't be read or parsed gets 2.
+- **Sound themes.** A theme is refused, with at least one error, just when it has a missing or
+  circular alias, lacks a threshold that some text needs, or leaves a root see-through.
+- **Colors and thresholds.** Each background and text has the color that its aliases lead to in the
+  theme, and each text is judged by the value that its own threshold has there. Following an alias
+  always ends, and gives the chain that the theme's definitions lead along.
+- **Inheritance.** A theme's own colors and thresholds win over those that it inherits, and it keeps
+  the rest. A state keeps the background, texts and place that it doesn't change.
+- **Verdicts.** The mark that's chosen for a text is `ok` just when no declared nesting makes it fail,
+  and its lowest value is the lowest on any of them. Each pair that's chosen to be listed can occur,
+  and has the right value and verdict. For a text that fails, some failing pair is chosen.
+- **Causes.** The nesting that's found for a background is a declared one, and produces it. The
+  layers that are found have their own surfaces' alias chains, start at an opaque one, and blend
+  step by step into that background.
+- **Rounding.** Blending and `at` follow the rounding rule, and a blended channel lies between the two
+  it mixes.
+
+Checked on every run, and tested: that a root leads to every component and state, so that no text
+passes for want of a background.
 
 Only tested:
-- Reading the file, what a state inherits, which theme extends which, and looking up thresholds.
+- Reading the command line, and reading the file's text as declarations.
 - Working out the formula, which is done in 64-bit floating point.
-- That a sound theme is accepted, that each error is reported, and that the nesting is a shortest one.
-- That the report covers every theme, state and text, and its wording and exit code.
+- That every error is reported, once and at the right line, and that a nesting is a shortest one.
+- The counts and totals, and which pairs `--show` lists.
+- Writing out what was found: the report's wording, names, colors, alias chains and rounded values.
 
-Tests compare whole reports with a separate, plain model on generated designs, and the scripts in
-test/ run the built program on very large ones.
+Tests compare every line of a report, for each `--show`, with a separate, plain model's. Their
+generated designs have several roots and thresholds, broken themes, formulas with a gap, and states
+that change their texts and places. Generated formulas are compared with plain arithmetic, and the
+scripts in test/ run the built program on very large designs.

@@ -71,6 +71,16 @@ test "it exits with 2 if it can't read the design" with scenarios {
   })
 }
 
+test "it exits with 2 if a line separator leaves text inside a comment" with scenarios {
+  fee = `component fee { inside page  text late = #EEE needs body }`
+  with_file("// Fees\u{2028}{fee}\n{white_page_with("#000")}", () => {
+    expect run_command("in") == CommandResult {
+      exit_code: 2,
+      stderr: "readable: in: line 1: a comment has U+2028, which only some editors show as a line break\n",
+    }
+  })
+}
+
 // Changes one byte of a valid design, or cuts the design off there.
 test "a damaged design doesn't hang or crash the program" (position: u16, new_byte: u8?) {
   var input = copy lender

@@ -1,3 +1,4 @@
+import extra/ucd/breaks
 import ./aliases { Paint }
 
 const any_formula = "formula contrast(t: color, b: color) = 1"
@@ -41,6 +42,23 @@ test "a comment hides no text below it, however the lines end" {
   lines = [any_formula, "theme light", "// Screens", any_screen]
   design = parse(lines.join(each("\n", "\r\n", "\r")))
   expect design.variants[0].labels["a"].line == 4
+}
+
+// Unicode's own tables say where a line has to break, so this shares no list with the program.
+test "a comment hides just what every editor shows on its line, or is refused" {
+  start = "{any_formula} theme light {any_screen}\n"
+  for code in 0..=0xFFFF {
+    char = Char.of(u32(code)) else continue
+    line_ends = breaks.line_segments("a{char}b").filter(each => each.break_kind is :mandatory)
+    expected: List<Text>? = match char {
+      '\n' | '\r' => ["light", "dark"]
+      _ if line_ends.size > 1 => none
+      else => ["light"]
+    }
+
+    themes: List<Text>? = parse("{start}// a{char}theme dark").themes.keys() catch _ { none }
+    expect (code, themes) == (code, expected)
+  }
 }
 
 test "each mistake in a token or a theme is explained, with its line" {

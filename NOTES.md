@@ -26,7 +26,8 @@
   theme, such as bad syntax, goes to standard error, and the first one stops the run.
 - These are errors, since text would go unchecked: a component or a state that no root leads to, a
   design with no theme, and a design with no text.
-- A line, and so a comment, ends at LF, CR LF or a lone CR.
+- A line, and so a comment, ends at LF, CR LF or a lone CR. A comment with any other kind of line
+  break, such as U+2028, is an error, since editors differ on where that comment ends.
 - Two things of one kind can't have the same name in one block.
 - Nestings that give a component's state the same background count as one pair, which is shown with
   one of the shortest. Its layers are listed from the innermost opaque one in.

@@ -18,8 +18,7 @@ pub fn parse(text: Str) -> Design {
     result.themes.size > 0 and any variant in result.variants { variant.labels.size > 0 }
   }
 
-  // An editor shows a lone CR as a line break, so a comment mustn't hide what follows one.
-  source = text.trim_prefix("\u{FEFF}").replace("\r\n", "\n").replace("\r", "\n")
+  source = reader.with_plain_line_ends(text)
   var input = Reader(source)
   var formulas = Formulas(), common = Tokens {}, themes = Map<Text, Theme>()
   var component_names = Set<Text>(), variants = List<Variant>()

@@ -22,11 +22,38 @@ pub const word_chars = ascii_set_where(c => c.is_letter() or c.is_digit() or c =
 
 const number_chars = ascii_set("0123456789.")
 
+const comment_mark = "//"
+
+// Returns a file's text with LF at the end of each line, so that a comment hides just what the
+// designer sees on its line. It fails if that would depend on the designer's editor.
+pub fn with_plain_line_ends(text: Str) -> Text {
+  source = text.trim_prefix("\u{FEFF}").replace("\r\n", "\n").replace("\r", "\n")
+  for index, line in source.lines() {
+    (_, some(comment)) = line.cut_text(comment_mark) else continue
+    char = comment.char_list().first_where(is_rare_line_break) else continue
+    code = Int(char).hex(4).upper_ascii()
+    fail Mistake {
+      line: index + 1,
+      message: "a comment has U+{code}, which only some editors show as a line break",
+    }
+  }
+
+  source
+}
+
+// These are a vertical tab, a form feed, NEL, and the line and paragraph separators.
+fn is_rare_line_break(char: Char) -> Bool {
+  char is '\u{B}' | '\u{C}' | '\u{85}' | '\u{2028}' | '\u{2029}'
+}
+
 // Each method first skips any spaces, line breaks and comments.
 pub type Reader { scanner: scan.Scanner, lines: scan.LineIndex }
 
 pub fn Reader.new(text: Str) -> Reader {
-  Reader { scanner: scan.new(text, scan.Comments { line: "//" }), lines: scan.LineIndex(text) }
+  Reader {
+    scanner: scan.new(text, scan.Comments { line: comment_mark }),
+    lines: scan.LineIndex(text),
+  }
 }
 
 pub fn Reader.peek(edit self) -> u8? { @scanner.skip_to_token() }

@@ -81,6 +81,21 @@ test "it exits with 2 if a line separator leaves text inside a comment" with sce
   })
 }
 
+test "it exits with 2 if `contrast` names the background first" with scenarios {
+  // This asks for dark text on a light background, and has the opposite.
+  swapped = """
+    formula contrast(background: color, text: color) = background.red - text.red
+    threshold body = 100  theme light
+    component page \{ root  background = #000  text terms = #FFF needs body }
+    """
+  with_file(swapped, () => {
+    expect run_command("in") == CommandResult {
+      exit_code: 2,
+      stderr: "readable: in: line 1: `contrast` has to take the text first, and then the background\n",
+    }
+  })
+}
+
 // Changes one byte of a valid design, or cuts the design off there.
 test "a damaged design doesn't hang or crash the program" (position: u16, new_byte: u8?) {
   var input = copy lender

@@ -34,6 +34,25 @@ test "each channel of each color can be read" {
   expect value_of("b.red * 100 + b.green * 10 + b.blue") == 1230.0
 }
 
+// Returns the red of one parameter, for a text whose red is 1 on a background whose red is 10.
+fn red_of(name: Str, first: Str, second: Str) -> F64? {
+  source = "formula contrast({first}: color, {second}: color) = {name}.red"
+  parse(source).value(rgb("010203"), rgb("0A141E")) catch _ { none }
+}
+
+test "a parameter of `contrast` that's named for the text or the background is never the other" {
+  first = each("text", "background", "x")
+  second = each("text", "background", "y")
+  if red_of("text", first, second) is some(red) { expect red == 1.0 }
+  if red_of("background", first, second) is some(red) { expect red == 10.0 }
+}
+
+test "`contrast` gets the text and then the background, under names that don't mislead" {
+  first = each("text", "x")
+  second = each("background", "y")
+  expect red_of(first, first, second) == 1.0 and red_of(second, first, second) == 10.0
+}
+
 test "each comparison chooses its branch" {
   for (comparison, answers) in [("<", "100"), ("<=", "110"), (">", "001"), (">=", "011")] {
     found = [1, 2, 3].map(n => "{value_of("if {n} {comparison} 2 then 1 else 0")}")

@@ -33,5 +33,6 @@
   one of the shortest. Its layers are listed from the innermost opaque one in.
 - Opacity belongs to a color. There is no way to fade a component together with its contents.
 - Contrast is compared with no rounding or tolerance, and is printed rounded down to two places.
+- It's an error to name the first parameter of `contrast` `background`, or the second `text`.
 - If any step of the formula has no finite value for some pair, that text is an error, with no verdict.
 - A formula may nest 500 levels deep, counting each operator in a row and each call.

@@ -66,8 +66,9 @@ component notice {
   take two seconds, and eight of very different hues make 100 million, which take 3 minutes and 6 GB.
 - **Formulas** have `+ - * / ^`, `abs`, `min`, `max` and `if a <= b then c else d` (or `<`, `>`,
   `>=`), and may call those above them. A parameter is a number, or a `color` whose `.red`, `.green`
-  and `.blue` run from 0 to 255. `contrast` gets the text and the background after blending, and the
-  text is readable if the result is at least its threshold. The example has the formula of WCAG 2.
+  and `.blue` run from 0 to 255. `contrast` gets the text first and the background second, both
+  after blending, and the text is readable if the result is at least its threshold. The example has
+  the formula of WCAG 2.
 - **Blending** makes each channel `(top × alpha + behind × (255 − alpha)) / 255`, layer by layer
   from the root in. That, and the alpha after each `at`, go to the nearest whole value, a half up.
 

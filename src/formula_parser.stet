@@ -27,10 +27,7 @@ pub fn Formulas.read(edit self, edit input: Reader) {
   if @signatures.has(name) { fail reader.declared_twice("formula", name, line) }
 
   parameters = read_parameters(edit input)
-  kinds = parameters.map((_, parameter) => parameter.kind)
-  if name == "contrast" and kinds != [Kind.color, Kind.color] {
-    fail Mistake { line, message: "`contrast` has to take (text: color, background: color)" }
-  }
+  if name == "contrast" { check_contrast(parameters, line) }
 
   input.need("=")
   scope = Scope { signatures: @signatures, parameters }
@@ -39,13 +36,28 @@ pub fn Formulas.read(edit self, edit input: Reader) {
   }
 
   @functions.push(Function { name, body })
-  @signatures[name] = kinds
+  @signatures[name] = kinds_of(parameters)
 }
 
 pub fn Formulas.finish(self) -> Formula {
   entry = @signatures.position("contrast")
     else fail Mistake { line: none, message: "there is no `formula contrast`" }
   Formula { functions: @functions, entry }
+}
+
+fn kinds_of(parameters: Parameters) -> List<Kind> {
+  parameters.map((_, parameter) => parameter.kind)
+}
+
+// `contrast` gets its colors by position, so names that say otherwise would swap them unnoticed.
+fn check_contrast(parameters: Parameters, line: Int) {
+  if kinds_of(parameters) != [Kind.color, Kind.color] {
+    fail Mistake { line, message: "`contrast` has to take (text: color, background: color)" }
+  }
+
+  if parameters.position("background") == 0 or parameters.position("text") == 1 {
+    fail Mistake { line, message: "`contrast` has to take the text first, and then the background" }
+  }
 }
 
 fn new_name(edit input: Reader, what: Str) -> Text {

@@ -1,3 +1,4 @@
+import ./design
 import ./formula_parser { Formulas }
 import ./helpers { rgb, rgba }
 import ./nesting { Surface }
@@ -34,4 +35,21 @@ test "text has no verdict if the formula has no value on one of its backgrounds"
     background: rgb("000"),
     reason: :not_finite("contrast"),
   }
+}
+
+const readme: [u8] = embed "../README.md"
+
+// Judges text on a plain page by the design in README.md, which designers will copy.
+fn is_readable_in_readme(text: Rgb, background: Rgb) -> Bool {
+  sample = design.parse(readme.utf8_lossy().split_text("```")[1])
+  page = Backgrounds([
+    Surface { fill: Rgba { rgb: background, alpha: 255 }, is_root: true, children: [] },
+  ])
+  minimum = sample.themes["light"].thresholds["body"]
+  judge(page, 0, Rgba { rgb: text, alpha: 255 }, sample.formula, minimum)[0].is_readable
+}
+
+test "the README's formula passes text that's exactly at its threshold" {
+  // Each channel differs by 125, so the brightness does too.
+  expect is_readable_in_readme(rgb("221041"), rgb("9F8DBE"))
 }

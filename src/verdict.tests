@@ -53,3 +53,19 @@ test "the README's formula passes text that's exactly at its threshold" {
   // Each channel differs by 125, so the brightness does too.
   expect is_readable_in_readme(rgb("221041"), rgb("9F8DBE"))
 }
+
+fn thousandths_of_brightness(c: Rgb) -> Int {
+  299 * Int(c.red) + 587 * Int(c.green) + 114 * Int(c.blue)
+}
+
+// Only pairs at the threshold or next to it can show a rounding error, so those are drawn.
+type Dark = u8 where it <= 129
+type Step = u8 where 124 <= it <= 126
+
+test "the README's formula gives the verdicts of exact arithmetic" (dark: [Dark; 3], step: Step) {
+  darker = Rgb { red: dark[0], green: dark[1], blue: dark[2] }
+  lighter = Rgb { red: dark[0] + 125, green: dark[1] + 125, blue: dark[2] + step }
+  is_readable = thousandths_of_brightness(lighter) - thousandths_of_brightness(darker) >= 125_000
+  expect is_readable_in_readme(darker, lighter) == is_readable
+  expect is_readable_in_readme(lighter, darker) == is_readable
+}

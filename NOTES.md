@@ -8,6 +8,9 @@
 - **Are the states of nested components linked?** Only where an `inside` names a state. Otherwise
   every state of a component may sit inside every state of its parent.
 - **Which rounding rule?** The nearest whole value, with halves going up, after each layer.
+- **Should a formula be worked out exactly?** It's done in floating point, so a value that's exactly
+  at a threshold, or at the edge of an `if`, can land on either side: `0.3 - 0.1` doesn't reach 0.2.
+  Exact fractions would settle that, but be slower, and not cover a power such as WCAG's `^ 2.4`.
 
 ## Rules that must always hold
 1. Text is never called readable if some nesting that we declared makes it fall below its threshold.

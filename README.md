@@ -26,8 +26,9 @@ or the command line, and 3 if the report couldn't be written.
 ## A design file
 
 ```
-formula brightness(c: color) = (299 * c.red + 587 * c.green + 114 * c.blue) / 1000
-formula contrast(text: color, background: color) = abs(brightness(text) - brightness(background))
+formula brightness(c: color) = 299 * c.red + 587 * c.green + 114 * c.blue
+formula contrast(text: color, background: color) =
+  abs(brightness(text) - brightness(background)) / 1000
 threshold body = 125
 
 color ink = #101828                // #RGB, #RGBA, #RRGGBB or #RRGGBBAA
@@ -68,7 +69,8 @@ component notice {
   `>=`), and may call those above them. A parameter is a number, or a `color` whose `.red`, `.green`
   and `.blue` run from 0 to 255. `contrast` gets the text first and the background second, both
   after blending, and the text is readable if the result is at least its threshold. The example has
-  the formula of WCAG 2.
+  the formula of WCAG 2. Each step is rounded to about 16 digits, which can tip a pair that's
+  exactly at its threshold, so keep to whole numbers and divide last where you can.
 - **Blending** makes each channel `(top × alpha + behind × (255 − alpha)) / 255`, layer by layer
   from the root in. That, and the alpha after each `at`, go to the nearest whole value, a half up.
 

@@ -21,7 +21,8 @@ every failing pair, and `--show all` the readable ones too. A name that a theme 
 as in `ink (dark)`.
 
 It exits with 0 if all text is readable, 1 if some pair fails, 2 if there's an error in the design
-or the command line, and 3 if the report couldn't be written.
+or the command line, and 3 if the report couldn't be written. If its reader stops early, as `head`
+does, it exits with 141.
 
 ## A design file
 
@@ -63,8 +64,9 @@ component notice {
 - **A state** keeps the background and texts that it doesn't change. If it has a `root` or an
   `inside` of its own, that replaces the component's.
 - **A component may sit inside itself,** directly or through others, and then every depth is
-  checked. That can be millions of pairs: three 8% tints that nest freely make 1.5 million, which
-  take two seconds, and eight of very different hues make 100 million, which take 3 minutes and 6 GB.
+  checked. That can be millions of pairs for each text, state and theme. For one text, three 8% tints
+  that nest freely make 1.5 million, which take two seconds, and eight of very different hues make
+  100 million, which take 3 minutes and 6 GB.
 - **Formulas** have `+ - * / ^`, `abs`, `min`, `max` and `if a <= b then c else d` (or `<`, `>`,
   `>=`), and may call those above them. A parameter is a number, or a `color` whose `.red`, `.green`
   and `.blue` run from 0 to 255. `contrast` gets the text first and the background second, both
@@ -77,7 +79,8 @@ component notice {
 ## What's proved, and what's tested
 
 The proofs start from the design as it was read from the file, and take the formula's value as given.
-They cover the runs that finish, so they don't rule out a crash or running out of memory.
+They cover the runs that finish, so they don't rule out a crash, running out of memory or being
+stopped by a closed pipe.
 src/meaning.stet says what a design means, with no mention of how it's checked.
 
 Proved, for every design:
@@ -91,13 +94,15 @@ Proved, for every design:
   theme, and each text is judged by the value that its own threshold has there. Following an alias
   always ends, and gives the chain that the theme's definitions lead along.
 - **Inheritance.** A theme's own colors and thresholds win over those that it inherits, and it keeps
-  the rest. A state keeps the background, texts and place that it doesn't change.
+  the rest. A state keeps the background, texts and place that it doesn't change. That each theme and
+  state is given the right one to inherit from is only tested.
 - **Verdicts.** The mark that's chosen for a text is `ok` just when no declared nesting makes it fail,
   and its lowest value is the lowest on any of them. Each pair that's chosen to be listed can occur,
   and has the right value and verdict. For a text that fails, some failing pair is chosen.
 - **Causes.** The nesting that's found for a background is a declared one, and produces it. The
   layers that are found have their own surfaces' alias chains, start at an opaque one, and blend
-  step by step into that background.
+  step by step into that background. That a pair is shown with its own background's cause is only
+  tested.
 - **Rounding.** Blending and `at` follow the rounding rule, and a blended channel lies between the two
   it mixes.
 

@@ -1,4 +1,3 @@
-import extra/ucd/breaks
 import ./aliases { Paint }
 
 const any_formula = "formula contrast(t: color, b: color) = 1"
@@ -44,15 +43,16 @@ test "a comment hides no text below it, however the lines end" {
   expect design.variants[0].labels["a"].line == 4
 }
 
-// Unicode's own tables say where a line has to break, so this shares no list with the program.
+// The characters after which a line has to break: classes BK, CR, LF and NL of Unicode's UAX 14.
+const mandatory_breaks = [0x0A, 0x0B, 0x0C, 0x0D, 0x85, 0x2028, 0x2029]
+
 test "a comment hides just what every editor shows on its line, or is refused" {
   start = "{any_formula} theme light {any_screen}\n"
   for code in 0..=0xFFFF {
     char = Char.of(u32(code)) else continue
-    line_ends = breaks.line_segments("a{char}b").filter(each => each.break_kind is :mandatory)
     expected: List<Text>? = match char {
       '\n' | '\r' => ["light", "dark"]
-      _ if line_ends.size > 1 => none
+      _ if mandatory_breaks.has(code) => none
       else => ["light"]
     }
 

@@ -1,26 +1,9 @@
 # Notes
 
 ## Open questions
-- **How deep may components nest?** The spec gives no depth. If a card may sit inside a card, every
-  depth is checked. To allow just two, declare the inner card as a component of its own.
-  With no limit, tints build up until text fails at a depth that no screen has, and each component
-  inside pays for every background. The example, with cards in cards, a third tint and 20 more
-  components, has 72 million pairs, and takes a minute and 1.7 GB. A declared limit would avoid both.
 - **Should a theme's own token that nothing uses be an error?** It's allowed, so a misspelled
   override goes unnoticed. With `threshold bdy = 7` in the outdoor theme, its text is judged at the
   common 4.5, and the command can succeed. Refusing those would also refuse a theme's spare tokens.
-- **Can a component be in two states at once?** Each is checked alone. If `overdue` changes the
-  background and `disabled` the text, that pair is only checked if a third state declares both.
-- **What is behind the outermost component?** Nothing is assumed. A `root` has to have an opaque
-  background in every theme and state.
-- **Are the states of nested components linked?** Only where an `inside` names a state. Otherwise
-  every state of a component may sit inside every state of its parent.
-- **Which rounding rule?** The nearest whole value, with halves going up, after each layer.
-- **Can a threshold be negative?** It's refused, as bad syntax. A signed formula has to use `abs`
-  or turn its sign, so that more is better.
-- **Should a formula be worked out exactly?** It's done in floating point, so a value that's exactly
-  at a threshold, or at the edge of an `if`, can land on either side: `0.3 - 0.1` doesn't reach 0.2.
-  Exact fractions would settle that, but be slower, and not cover a power such as WCAG's `^ 2.4`.
 
 ## Rules that must always hold
 1. Text is never called readable if some nesting that we declared makes it fall below its threshold.
@@ -31,6 +14,13 @@
 6. The command never succeeds while some text went unchecked.
 
 ## Other rules
+- Every depth that the declarations allow is checked.
+- A component is in one state at a time. A combination has to be declared as a state of its own.
+- A root is opaque in every theme and state.
+- The states of nested components are linked only where an `inside` says so.
+- Halves round up, after each layer.
+- A negative threshold is bad syntax.
+- Formulas are worked out in floating point.
 - A broken alias is an error even in a color that nothing uses. So is a missing threshold that some
   text needs. A theme with such an error has none of its text judged, but the other themes do.
 - A see-through root is only reported once its theme has no broken alias or missing threshold.

@@ -61,18 +61,27 @@ component notice {
 - **Names** are made of ASCII letters, digits, `_`, `-` and `.`. In a formula, leave out the last two.
 - **Themes** override colors and thresholds, or add their own. An alias follows its target's
   override. A theme may extend one that's above it.
+- **A threshold** can't be negative. If your formula has a sign, use `abs` or turn the sign, so that
+  more is better.
+- **A root** has nothing behind it, so its background has to be opaque in every theme and state.
 - **A state** keeps the background and texts that it doesn't change. If it has a `root` or an
   `inside` of its own, that replaces the component's.
+- **A component is in one state at a time.** If it can be both `overdue` and `disabled`, declare that
+  combination as a state of its own, or it isn't checked.
+- **The states of nested components** are linked only where an `inside` names one. Otherwise every
+  state of a component may sit inside every state of its parent.
 - **A component may sit inside itself,** directly or through others, and then every depth is
   checked. That can be millions of pairs for each text, state and theme. For one text, three 8% tints
   that nest freely make 1.5 million, which take two seconds, and eight of very different hues make
-  100 million, which take 3 minutes and 6 GB.
+  100 million, which take 3 minutes and 6 GB. To allow a card just two deep, declare the inner one
+  as a component of its own.
 - **Formulas** have `+ - * / ^`, `abs`, `min`, `max` and `if a <= b then c else d` (or `<`, `>`,
   `>=`), and may call those above them. A parameter is a number, or a `color` whose `.red`, `.green`
   and `.blue` run from 0 to 255. `contrast` gets the text first and the background second, both
   after blending, and the text is readable if the result is at least its threshold. The example has
-  the formula of WCAG 2. Each step is rounded to about 16 digits, which can tip a pair that's
-  exactly at its threshold, so keep to whole numbers and divide last where you can.
+  the formula of WCAG 2. Formulas are worked out in floating point, so each step is rounded to about
+  16 digits. That can tip a pair that's exactly at its threshold, so keep to whole numbers and
+  divide last where you can.
 - **Blending** makes each channel `(top × alpha + behind × (255 − alpha)) / 255`, layer by layer
   from the root in. That, and the alpha after each `at`, go to the nearest whole value, a half up.
 

@@ -74,6 +74,7 @@ test "each mistake in a token or a theme is explained, with its line" {
     ("color a = b at 101%", "1: `101%` isn't a whole percentage from 0 to 100"),
     ("color a = b at 2.5%", "1: `2.5%` isn't a whole percentage from 0 to 100"),
     ("color a = b at 50", "1: expected `%`, but found the end of the file"),
+    ("threshold a = -1", "1: expected a number, but found `-1`"),
     ("threshold a = high", "1: expected a number, but found `high`"),
     (
       "colour",

@@ -81,6 +81,18 @@ test "a pair that the formula can't judge is an error, and only layers that show
       """
 }
 
+test "two states are only checked together if a third declares both" {
+  card = """
+    {basics} theme light
+    component card \{ inside page  text fee = #000 needs body
+      state overdue \{ background = #AAA }
+      state disabled \{ text fee = #888 needs body }
+    """
+  both = `state both { background = #AAA  text fee = #888 needs body }`
+  expect report_of("{card} }").ends_with("3 readable, 0 failing, 0 errors.\n")
+  expect report_of("{card} {both} }").ends_with("3 readable, 1 failing, 0 errors.\n")
+}
+
 fn listed_backgrounds(show: Show) -> Text {
   veil = `theme a  component veil { inside page, veil  background = #00000080  text a = #000 needs body }`
   lines = report_of("{basics} {veil}", show).lines().map(line => line.trim())

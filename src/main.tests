@@ -96,6 +96,90 @@ test "it exits with 2 if `contrast` names the background first" with scenarios {
   })
 }
 
+// The ticket's designs start with these four lines. This ink has a contrast of 153 on this paper.
+const gray_on_white = """
+  formula contrast(text: color, background: color) = abs(text.green - background.green)
+  threshold body = 125
+  color ink = #666
+  color paper = #FFF
+  """
+
+const terms_screen = `component screen { root  background = paper  text terms = ink needs body }`
+
+fn expect_refused(source: Str, message: Str) {
+  with_file(source, () => {
+    expect run_command("in") == CommandResult { exit_code: 2, stderr: "readable: in: {message}\n" }
+  })
+}
+
+test "it exits with 2 if a theme misspells an override" with scenarios {
+  (theme, start) = each(
+    (`theme outdoor { threshold bdy = 160 }`, "line 6: threshold `bdy` in theme `outdoor`"),
+    (
+      "theme dark \{\n  color ink = #777\n  color papr = #222\n  threshold bdy = 130\n}",
+      "line 8: color `papr` in theme `dark`",
+    ),
+    (
+      `theme outdoor extends light { color body = #000 }`,
+      "line 6: color `body` in theme `outdoor`",
+    ),
+  )
+
+  expect_refused(
+    "{gray_on_white}\ntheme light\n{theme}\n{terms_screen}\n",
+    "{start} overrides no common one, and nothing uses it",
+  )
+}
+
+test "a theme may declare what is used, and override a spare that's common" with scenarios {
+  source = """
+    formula contrast(text: color, background: color) = abs(text.green - background.green)
+    theme light \{
+      threshold body = 125
+      color paper = #FFF
+      color sun = #EEE
+    }
+    theme outdoor extends light \{
+      threshold body = 160
+      color paper = sun
+      color spare = #111
+      threshold large = 90
+    }
+    color spare = #000
+    threshold large = 80
+    component screen \{ root  background = paper  text terms = #444 needs body }
+    """
+  stdout = """
+    theme light
+      ok     screen / terms (line 15): lowest 187.00, needs 125 (body), readable on 1 of 1 background
+
+    theme outdoor
+      ok     screen / terms (line 15): lowest 170.00, needs 160 (body), readable on 1 of 1 background
+
+    Checked 2 pairs: 2 readable, 0 failing, 0 errors.
+
+    """
+  with_file(source, () => { expect run_command("in") == CommandResult { stdout } })
+}
+
+test "a theme's color that only names itself is used, and is a circle" with scenarios {
+  source = "{gray_on_white}\ntheme light\ntheme dark \{ color loop = loop }\n{terms_screen}\n"
+  stdout = """
+    theme light
+      ok     screen / terms (line 7): lowest 153.00, needs 125 (body), readable on 1 of 1 background
+
+    theme dark
+      ERROR  line 6: circular alias: loop (dark) -> loop
+             No text was checked in this theme.
+
+    Checked 1 pair: 1 readable, 0 failing, 1 error.
+
+    """
+  with_file(source, () => {
+    expect run_command("in") == CommandResult { exit_code: 2, stdout }
+  })
+}
+
 // Changes one byte of a valid design, or cuts the design off there.
 test "a damaged design doesn't hang or crash the program" (position: u16, new_byte: u8?) {
   var input = copy lender

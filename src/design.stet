@@ -3,11 +3,18 @@ import ./component_parser
 import ./components { Variant }
 import ./formula { Formula }
 import ./formula_parser { Formulas }
+import ./meaning { has_stray_token }
 import ./reader { Mistake, Reader }
 import ./tokens { Tokens, is_override }
 
-// `themes` has all of each theme's tokens, including those that it inherits.
-pub data Design { formula: Formula, themes: Map<Text, Tokens>, variants: List<Variant> }
+// `common` has the tokens that are declared outside every theme. `themes` has all of each theme's
+// tokens, including those that it inherits.
+pub data Design {
+  formula: Formula,
+  common: Tokens,
+  themes: Map<Text, Tokens>,
+  variants: List<Variant>,
+}
 
 data Theme { parent: Text?, overrides: Tokens }
 
@@ -17,6 +24,8 @@ pub fn parse(text: Str) -> Design {
   claim if succeeds {
     result.themes.size > 0 and any variant in result.variants { variant.labels.size > 0 }
   }
+
+  claim if succeeds { not has_stray_token(result) }
 
   source = reader.with_plain_line_ends(text)
   var input = Reader(source)
@@ -44,7 +53,7 @@ pub fn parse(text: Str) -> Design {
     fail Mistake { line: none, message: "there is no `text` to check" }
   }
 
-  Design { formula, themes: inherit(common, themes), variants }
+  Design { formula, themes: inherit(common, themes), common, variants }
 }
 
 fn read_component(edit input: Reader, edit names: Set<Text>) -> List<Variant> {

@@ -59,6 +59,11 @@ fn main() -> u8 {
     }
   }
 
+  // It never succeeds while a theme has a token that overrides no common one and that nothing uses.
+  claim every design.parse(_) returned checked {
+    if result == 0 { not meaning.has_stray_token(checked) }
+  }
+
   options = cli.read<Options>("readable") catch e { return cli.report(e) }
   text = io.read_text(options.file.path()) catch e {
     return io.report(exit_unchecked, "readable: {e}")

@@ -6,6 +6,39 @@ import ./components { Label, Variant, may_sit_inside }
 import ./design { Design }
 import ./tokens { Tokens }
 
+spec fn has_alias_of(palette: Palette, name: Text) -> Bool {
+  any _, paint in palette { paint.source == :alias(name) }
+}
+
+// Whether some alias, background or text names a color, in any theme, component or state.
+pub spec fn is_color_used(checked: Design, name: Text) -> Bool {
+  has_alias_of(checked.common.colors, name)
+    or any _, tokens in checked.themes { has_alias_of(tokens.colors, name) }
+    or any variant in checked.variants {
+      (variant.background is some(paint) and paint.source == :alias(name))
+        or any _, label in variant.labels { label.paint.source == :alias(name) }
+    }
+}
+
+pub spec fn is_threshold_used(checked: Design, name: Text) -> Bool {
+  any variant in checked.variants {
+    any _, label in variant.labels { label.threshold == name }
+  }
+}
+
+// Whether some theme has a color or a threshold that overrides no common one and that nothing uses,
+// as it would if an override were misspelled.
+pub spec fn has_stray_token(checked: Design) -> Bool {
+  any _, tokens in checked.themes {
+    any name, _ in tokens.colors {
+      not checked.common.colors.has(name) and not is_color_used(checked, name)
+    }
+      or any name, _ in tokens.thresholds {
+        not checked.common.thresholds.has(name) and not is_threshold_used(checked, name)
+      }
+  }
+}
+
 // The color that a variant lays over whatever is behind it.
 pub spec fn fill_of(variant: Variant, palette: Palette) -> Rgba? {
   paint = variant.background else return color.transparent

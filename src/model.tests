@@ -86,6 +86,32 @@ fn can_be_checked(parts: [Part]) -> Bool {
   reached.size == parts.size and parts.any(each => not each.texts.is_empty())
 }
 
+// Returns the first of a theme's declarations that isn't common and that nothing uses.
+fn first_stray(sample: Sample, lines: [Str]) -> Text? {
+  blocks = sample.boxes.flat_map(box => [box.plain, box.on])
+  texts = blocks.flat_map(block => block.texts.filter_map(each => each))
+  colors = [sample.common, sample.dark, sample.outdoor].flat_map(tokens => tokens.colors)
+  named = (colors + blocks.map(block => block.fill)).filter_map(each => each)
+    + texts.map(words => words.ink)
+
+  for (theme, tokens) in [("dark", sample.dark), ("outdoor", sample.outdoor)] {
+    start = line_of(lines, 0, "theme {theme}")
+    for n, each in tokens.colors {
+      if each is none or sample.common.colors[n] is not none { continue }
+      if named.any(color => color.value is :alias(name) and name == n) { continue }
+      return "line {line_of(lines, start, "color c{n}")}: color `c{n}` in theme `{theme}`"
+    }
+
+    for n, each in tokens.minimums {
+      if each is none or sample.common.minimums[n] is not none { continue }
+      if texts.any(words => words.threshold == n) { continue }
+      return "line {line_of(lines, start, "threshold t{n}")}: threshold `t{n}` in theme `{theme}`"
+    }
+  }
+
+  none
+}
+
 fn World.changed_by(self, tokens: Tokens, theme: Str?, lines: [Str]) -> World {
   var changed = World { ..self, theme: theme else "light" }
   start = if theme is some(name) { line_of(lines, 0, "theme {name}") } else { 0 }
@@ -375,11 +401,21 @@ fn report_of(source: Str, show: Show) -> (Text, Tally) {
   (written.into_text() else panic("a report is text"), tally)
 }
 
+fn refusal_of(source: Str) -> Text? {
+  _ = design.parse(source) catch mistake { return mistake.text() }
+  none
+}
+
 fn expect_model_agrees(sample: Sample) {
   source = sample.source()
   worlds = worlds_of(sample, source.lines())
   if not can_be_checked(worlds[0].parts) {
     expect design.parse(source) fails _
+    return
+  }
+
+  if first_stray(sample, source.lines()) is some(stray) {
+    expect refusal_of(source) == "{stray} overrides no common one, and nothing uses it"
     return
   }
 

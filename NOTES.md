@@ -1,9 +1,7 @@
 # Notes
 
 ## Open questions
-- **Should a theme's own token that nothing uses be an error?** It's allowed, so a misspelled
-  override goes unnoticed. With `threshold bdy = 7` in the outdoor theme, its text is judged at the
-  common 4.5, and the command can succeed. Refusing those would also refuse a theme's spare tokens.
+None.
 
 ## Rules that must always hold
 1. Text is never called readable if some nesting that we declared makes it fall below its threshold.
@@ -12,6 +10,8 @@
 4. A missing or circular alias is an error in every theme where it occurs, and in no other.
 5. The nesting, state and alias chain shown with a pair really do produce that pair.
 6. The command never succeeds while some text went unchecked.
+7. The command never succeeds while a theme declares a color or threshold that overrides no common
+   one and that nothing uses.
 
 ## Other rules
 - Every depth that the declarations allow is checked.
@@ -27,6 +27,9 @@
 - A mistake that several colors depend on is reported once for each theme, where it was made.
 - Errors in a theme are part of the report, on standard output. A mistake that's independent of the
   theme, such as bad syntax, goes to standard error, and the first one stops the run.
+- A theme's token that overrides no common one and that nothing uses is such a mistake. The first in
+  the file is reported, at the line where its declaration starts, and only if there's no other such
+  mistake. Any alias is a use, even one of itself, or one that's overridden or unused.
 - These are errors, since text would go unchecked: a component or a state that no root leads to, a
   design with no theme, and a design with no text.
 - A line, and so a comment, ends at LF, CR LF or a lone CR. A comment with any other kind of line

@@ -61,6 +61,10 @@ component notice {
 - **Names** are made of ASCII letters, digits, `_`, `-` and `.`. In a formula, leave out the last two.
 - **Themes** override colors and thresholds, or add their own. An alias follows its target's
   override. A theme may extend one that's above it.
+- **A misspelled override is refused.** Each color or threshold in a theme has to have the name of a
+  common one of its kind, which is one outside every theme, or else be used somewhere in the file:
+  a color by any alias, background or text, and a threshold by any text. So keep spare ones outside
+  the themes.
 - **A threshold** can't be negative. If your formula has a sign, use `abs` or turn the sign, so that
   more is better.
 - **A root** has nothing behind it, so its background has to be opaque in every theme and state.
@@ -99,6 +103,9 @@ Proved, for every design:
   be written, the code is 3 instead, and a file that can't be read or parsed gets 2.
 - **Sound themes.** A theme is refused, with at least one error, just when it has a missing or
   circular alias, lacks a threshold that some text needs, or leaves a root see-through.
+- **Misspelled overrides.** The command never succeeds while a theme has a color or threshold that
+  overrides no common one and that nothing uses, and that check refuses no other design. Which one
+  it names, and at what line, is only tested.
 - **Colors and thresholds.** Each background and text has the color that its aliases lead to in the
   theme, and each text is judged by the value that its own threshold has there. Following an alias
   always ends, and gives the chain that the theme's definitions lead along.

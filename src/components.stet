@@ -27,6 +27,18 @@ pub fn Variant.name(self) -> Text {
   if @state == default_state { @component } else { "{@component}:{@state}" }
 }
 
+pub spec fn is_painted_with(variant: Variant, paint: Paint) -> Bool {
+  variant.background == paint or any _, label in variant.labels { label.paint == paint }
+}
+
+pub fn paints_of(variant: Variant) -> List<Paint> {
+  claim every paint: Paint { result.has(paint) == is_painted_with(variant, paint) }
+
+  var paints = variant.labels.map((_, label) => label.paint)
+  if variant.background is some(paint) { paints.push(paint) }
+  paints
+}
+
 pub spec fn may_sit_inside(inner: Variant, outer: Variant) -> Bool {
   any parent in inner.parents {
     parent.component == outer.component and (parent.state is none or parent.state == outer.state)

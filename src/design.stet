@@ -3,9 +3,10 @@ import ./component_parser
 import ./components { Variant }
 import ./formula { Formula }
 import ./formula_parser { Formulas }
-import ./meaning { has_stray_token }
+import ./meaning { has_stray_token, is_stray }
 import ./reader { Mistake, Reader }
-import ./tokens { Tokens, is_override }
+import ./tokens { Token, Tokens, is_override }
+import ./usage
 
 // `common` has the tokens that are declared outside every theme. `themes` has all of each theme's
 // tokens, including those that it inherits.
@@ -16,7 +17,9 @@ pub data Design {
   variants: List<Variant>,
 }
 
-data Theme { parent: Text?, overrides: Tokens }
+// `lines` has the line of each token in `overrides`, in the order of the file.
+type Theme { parent: Text?, overrides: Tokens, lines: Map<Token, Int> }
+  claim every token: Token { @lines.has(token) == @overrides.has(token) }
 
 // Fails with the first Mistake. Aliases aren't followed yet, since they depend on the theme.
 pub fn parse(text: Str) -> Design {
@@ -38,7 +41,7 @@ pub fn parse(text: Str) -> Design {
       read_theme(edit input, edit themes)
     } else if input.eat_keyword("component") {
       variants.append(read_component(edit input, edit component_names))
-    } else if not common.eat_declaration(edit input, none) {
+    } else if common.eat_declaration(edit input, none) is none {
       fail input.expected("`color`, `threshold`, `theme`, `formula` or `component`")
     }
   }
@@ -53,7 +56,31 @@ pub fn parse(text: Str) -> Design {
     fail Mistake { line: none, message: "there is no `text` to check" }
   }
 
-  Design { formula, themes: inherit(common, themes), common, variants }
+  parsed = Design { formula, themes: inherit(common, themes), common, variants }
+  check_overrides(parsed, themes)
+  parsed
+}
+
+// Fails if a misspelled override would leave a theme with the value that it meant to replace.
+fn check_overrides(parsed: Design, themes: Map<Text, Theme>) {
+  proved require has_declared_tokens(parsed.themes, parsed.common, themes)
+  claim fails == has_stray_token(parsed)
+
+  colors = usage.used_colors(parsed)
+  thresholds = usage.used_thresholds(parsed)
+  for name, theme in themes {
+    invariant every done, each in themes {
+      _rest.has(done) or every token, _ in each.lines { not is_stray(parsed, token) }
+    }
+
+    for token, line in theme.lines {
+      used = if token.kind is :color { colors } else { thresholds }
+      prove is_stray(parsed, token) == not (parsed.common.has(token) or used.has(token.name))
+      if parsed.common.has(token) or used.has(token.name) { continue }
+      stray = "{token.kind.name} `{token.name}` in theme `{name}`"
+      fail Mistake { line, message: "{stray} overrides no common one, and nothing uses it" }
+    }
+  }
 }
 
 fn read_component(edit input: Reader, edit names: Set<Text>) -> List<Variant> {
@@ -73,16 +100,17 @@ fn read_theme(edit input: Reader, edit themes: Map<Text, Theme>) {
     fail Mistake { line, message: "no theme named `{extended}` is declared above this one" }
   }
 
-  var overrides = Tokens {}
+  var overrides = Tokens {}, lines = Map<Token, Int>()
   if input.eat("\{") {
     while not input.eat("}") {
-      if not overrides.eat_declaration(edit input, name) {
-        fail input.expected("`color`, `threshold` or `}`")
-      }
+      start = input.line()
+      token = overrides.eat_declaration(edit input, name)
+        else fail input.expected("`color`, `threshold` or `}`")
+      lines[token] = start
     }
   }
 
-  themes[name] = Theme { parent, overrides }
+  themes[name] = Theme { parent, overrides, lines }
 }
 
 // Whether a theme has its own tokens over those of the theme that it extends, or the common ones.
@@ -92,15 +120,38 @@ spec fn inherits(complete: Map<Text, Tokens>, common: Tokens, name: Text, theme:
   complete.get(parent) is some(extended) and is_override(merged, extended, theme.overrides)
 }
 
+// Whether the themes' tokens, apart from the common ones, are just those that some theme declares.
+spec fn has_declared_tokens(
+  complete: Map<Text, Tokens>,
+  common: Tokens,
+  themes: Map<Text, Theme>,
+) -> Bool {
+  every token: Token {
+    if not common.has(token) {
+      (any _, tokens in complete { tokens.has(token) })
+        == any _, theme in themes { theme.overrides.has(token) }
+    }
+  }
+}
+
 fn inherit(common: Tokens, themes: Map<Text, Theme>) -> Map<Text, Tokens> {
   claim result.keys() == themes.keys()
   claim every name, theme in themes { inherits(result, common, name, theme) }
+  claim has_declared_tokens(result, common, themes)
 
   var complete = Map<Text, Tokens>()
   for name, theme in themes {
     invariant complete.keys() == themes.keys()[..themes.size - _rest.size()]
     invariant every at in 0..complete.size {
       inherits(complete, common, themes.key_at(at), themes.value_at(at))
+    }
+
+    invariant every _, tokens in complete {
+      every token: Token {
+        if tokens.has(token) {
+          common.has(token) or any _, each in themes { each.overrides.has(token) }
+        }
+      }
     }
 
     inherited = if theme.parent is some(parent) { complete[parent] } else { common }

@@ -165,3 +165,54 @@ test "each mistake in a component is explained, with its line" {
     expect mistake_in(with_components(text)) == message
   }
 }
+
+// Reads a design whose own lines start on line 2.
+fn mistake_among(lines: [Text]) -> Text { mistake_in(with_components(lines.join("\n"))) }
+
+test "a theme's own color may be used from anywhere, above or below" {
+  own = `theme dark { color x = #000 }`
+  user = each(
+    `color y = x at 50%`,
+    `theme other { color y = x }  color y = #000`,
+    `component a { root  background = x }`,
+    `component a { root  text b = x needs body }`,
+    `component a { root  state on { background = x } }`,
+    `component a { root  state on { text b = x needs body } }`,
+  )
+
+  expect mistake_among([any_screen, own, user]) == "no mistake"
+  expect mistake_among([any_screen, user, own]) == "no mistake"
+}
+
+test "an alias that every theme overrides still uses its target" {
+  source = `color ink = x  theme dark { color ink = #FFF  color x = #000 }`
+  expect mistake_in("{any_formula} {any_screen} {source}") == "no mistake"
+}
+
+test "a theme's own threshold may be needed by just one state" {
+  user = `component a { root  state on { text b = #000 needs x } }`
+  expect mistake_among([`theme dark { threshold x = 1 }`, user]) == "no mistake"
+}
+
+test "the first stray token in the file is refused, at the line where its declaration starts" {
+  for (text, start) in [
+    (`theme a { threshold x = 1  color y = #000 }`, "2: threshold `x` in theme `a`"),
+    (`theme a { color y = #000  threshold x = 1 }`, "2: color `y` in theme `a`"),
+    (`theme b { threshold x = 1 } theme a { color y = #000 }`, "2: threshold `x` in theme `b`"),
+    ("theme a \{\ncolor x =\n#000 }", "3: color `x` in theme `a`"),
+    // A token of the theme that it extends isn't a common one.
+    (
+      `theme a { color x = #000 } theme b extends a { color x = #111 }`,
+      "2: color `x` in theme `a`",
+    ),
+    // Nor does a name of the other kind count, whether it's common or used.
+    (`theme a { threshold x = 1 }  color x = x`, "2: threshold `x` in theme `a`"),
+    (`theme a { color body = #000 }`, "2: color `body` in theme `a`"),
+    // Broken aliases don't come first, and the last of a chain is the one that isn't used.
+    (`color y = y  theme a { color x = nothing }`, "2: color `x` in theme `a`"),
+    (`theme a { color x = #000  color y = x }`, "2: color `y` in theme `a`"),
+  ] {
+    expect mistake_among([text, any_screen])
+      == "{start} overrides no common one, and nothing uses it"
+  }
+}

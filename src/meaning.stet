@@ -4,7 +4,7 @@ import ./aliases { Palette, color_in, is_broken }
 import ./color { Rgb, Rgba }
 import ./components { Label, Variant, may_sit_inside }
 import ./design { Design }
-import ./tokens { Tokens }
+import ./tokens { Token, Tokens }
 
 spec fn has_alias_of(palette: Palette, name: Text) -> Bool {
   any _, paint in palette { paint.source == :alias(name) }
@@ -26,16 +26,21 @@ pub spec fn is_threshold_used(checked: Design, name: Text) -> Bool {
   }
 }
 
-// Whether some theme has a color or a threshold that overrides no common one and that nothing uses,
-// as it would if an override were misspelled.
+// Whether a color or a threshold overrides no common one and nothing uses it, as when it's a
+// misspelled override.
+pub spec fn is_stray(checked: Design, token: Token) -> Bool {
+  opaque
+
+  name = token.name
+  match token.kind {
+    :color => not checked.common.colors.has(name) and not is_color_used(checked, name)
+    :threshold => not checked.common.thresholds.has(name) and not is_threshold_used(checked, name)
+  }
+}
+
 pub spec fn has_stray_token(checked: Design) -> Bool {
   any _, tokens in checked.themes {
-    any name, _ in tokens.colors {
-      not checked.common.colors.has(name) and not is_color_used(checked, name)
-    }
-      or any name, _ in tokens.thresholds {
-        not checked.common.thresholds.has(name) and not is_threshold_used(checked, name)
-      }
+    any token: Token { tokens.has(token) and is_stray(checked, token) }
   }
 }
 

@@ -3,7 +3,7 @@ part scene_proof
 
 import ./aliases { Broken, Chain, Paint, Palette, color_in, color_of, is_broken }
 import ./color
-import ./components { Label, Variant, may_sit_inside }
+import ./components { Label, Variant, is_painted_with, may_sit_inside, paints_of }
 import ./meaning { Nesting, background_of, can_have, fill_of, is_sound }
 import ./nesting { Backgrounds, Spot, Surface, spot_of }
 import ./reader { Mistake }
@@ -119,10 +119,6 @@ fn refuse_if_any(mistakes: [Mistake]) {
   fail Unusable { mistakes: Set.of(mistakes).into_list().sorted_by(mistake => mistake.line else 0) }
 }
 
-spec fn is_painted_with(variant: Variant, paint: Paint) -> Bool {
-  variant.background == paint or any _, label in variant.labels { label.paint == paint }
-}
-
 fn all_paints(variants: [Variant], palette: Palette) -> List<Paint> {
   claim every paint: Paint {
     result.has(paint)
@@ -131,14 +127,6 @@ fn all_paints(variants: [Variant], palette: Palette) -> List<Paint> {
   }
 
   palette.values() + variants.flat_map(paints_of)
-}
-
-fn paints_of(variant: Variant) -> List<Paint> {
-  claim every paint: Paint { result.has(paint) == is_painted_with(variant, paint) }
-
-  var paints = variant.labels.map((_, label) => label.paint)
-  if variant.background is some(paint) { paints.push(paint) }
-  paints
 }
 
 fn broken_aliases(palette: Palette, paints: [Paint]) -> List<Mistake> {

@@ -5,6 +5,17 @@ import ./reader { Mistake, Reader }
 
 pub data Tokens { colors: Palette = Map(), thresholds: Map<Text, F64> = Map() }
 
+// A color and a threshold may have the same name.
+pub type Kind = color | threshold
+pub data Token { kind: Kind, name: Text }
+
+pub fn Tokens.has(self, token: Token) -> Bool {
+  match token.kind {
+    :color => @colors.has(token.name)
+    :threshold => @thresholds.has(token.name)
+  }
+}
+
 // Whether `merged` has each token of `overrides`, the rest of those of `inherited`, and no others.
 pub spec fn is_override(merged: Tokens, inherited: Tokens, overrides: Tokens) -> Bool {
   every name: Text {
@@ -26,24 +37,24 @@ pub fn Tokens.overridden_by(self, overrides: Tokens) -> Tokens {
   merged
 }
 
-// Reads a `color` or a `threshold` if one comes next, and returns whether it did.
-pub fn Tokens.eat_declaration(edit self, edit input: Reader, theme: Str?) -> Bool {
+// Reads a `color` or a `threshold` if one comes next, and returns which token it declares.
+pub fn Tokens.eat_declaration(edit self, edit input: Reader, theme: Str?) -> Token? {
   line = input.line()
   if input.eat_keyword("color") {
     name = input.name("a color's name")
     if @colors.has(name) { fail reader.declared_twice("color", name, line) }
     input.need("=")
     @colors[name] = Paint { ..read_paint(edit input), theme }
+    Token { kind: :color, name }
   } else if input.eat_keyword("threshold") {
     name = input.name("a threshold's name")
     if @thresholds.has(name) { fail reader.declared_twice("threshold", name, line) }
     input.need("=")
     @thresholds[name] = input.number()
+    Token { kind: :threshold, name }
   } else {
-    return false
+    none
   }
-
-  true
 }
 
 pub fn read_paint(edit input: Reader) -> Paint {

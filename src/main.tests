@@ -180,6 +180,41 @@ test "a theme's color that only names itself is used, and is a circle" with scen
   })
 }
 
+const screen_with_no_text = """
+  formula contrast(text: color, background: color) = abs(text.green - background.green)
+  threshold body = 125
+  theme light
+  component screen \{ root  background = #FFF }
+  """
+
+test "an undeclared parent is reported where it's written" with scenarios {
+  source = """
+    {screen_with_no_text}
+    component card \{
+      background = #EEE
+      text terms = #000 needs body
+      inside screen,
+        scren
+    }
+    """
+  expect_refused(source, "line 9: `card` is inside `scren`, which isn't declared")
+}
+
+test "an undeclared state is reported where it's written, within a state too" with scenarios {
+  source = """
+    {screen_with_no_text}
+    component card \{
+      inside screen
+      text terms = #000 needs body
+      state late \{
+        background = #EEE
+        inside screen:lat
+      }
+    }
+    """
+  expect_refused(source, "line 10: `card:late` is inside `screen:lat`, which isn't declared")
+}
+
 // Changes one byte of a valid design, or cuts the design off there.
 test "a damaged design doesn't hang or crash the program" (position: u16, new_byte: u8?) {
   var input = copy lender

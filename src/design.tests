@@ -216,3 +216,40 @@ test "the first stray token in the file is refused, at the line where its declar
       == "{start} overrides no common one, and nothing uses it"
   }
 }
+
+// A valid design, in which `$` marks each name that has to be declared whatever the theme.
+const with_references = """
+  formula red ( c : color , n ) = $c . red + $n
+  formula contrast ( t : color , b : color ) = $red ( $t , 1 ) - $red ( $b , 2 )
+  theme light theme outdoor extends $light
+  component screen \{ root text a = #000 needs body state dim \{ } }
+  component card \{
+  state late \{ inside $screen : $dim , $card }
+  inside $screen , $screen : $default inside $card : $late
+  }
+  """
+
+table Gap | text: Str {
+  space   | " "
+  line    | "\n"
+  comment | " // A note.\n\n"
+}
+
+test "an undeclared name is reported on its own line, however the file is laid out" (
+  gaps: [Gap; 7],
+) {
+  words = with_references.words().list()
+  for misspelled, reference in words {
+    name = reference.strip_prefix("$") else continue
+    var source = "", line = 0
+    for at, word in words {
+      if at == misspelled { line = source.count("\n") + 1 }
+      source.add(if at == misspelled { "{name}x" } else { word.trim_prefix("$") })
+      source.add(gaps[at % gaps.size].text)
+    }
+
+    mistake = mistake_in(source)
+    expect mistake.contains("{name}x")
+    expect (name, mistake.cut(':').0) == (name, "{line}")
+  }
+}

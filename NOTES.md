@@ -30,6 +30,7 @@ None.
 - A theme's token that overrides no common one and that nothing uses is such a mistake. The first in
   the file is reported, at the line where its declaration starts, and only if there's no other such
   mistake. Any alias is a use, even one of itself, or one that's overridden or unused.
+- An undeclared name after `inside` or `extends` is reported at the line where that name is written.
 - These are errors, since text would go unchecked: a component or a state that no root leads to, a
   design with no theme, and a design with no text.
 - A line, and so a comment, ends at LF, CR LF or a lone CR. A comment with any other kind of line

@@ -1,6 +1,6 @@
 // Reads a `component` declaration.
 import ./aliases { Paint }
-import ./components { Label, Parent, Variant, default_state }
+import ./components { Inside, Label, Parent, Variant, default_state }
 import ./reader { Mistake, Reader }
 import ./tokens
 
@@ -8,7 +8,7 @@ import ./tokens
 data Block {
   line: Int,
   is_root: Bool = false,
-  parents: List<Parent> = [],
+  insides: List<Inside> = [],
   background: Paint? = none,
   labels: Map<Text, Label> = Map(),
 }
@@ -55,8 +55,8 @@ fn Block.eat_declaration(edit self, edit input: Reader) -> Bool {
   if input.eat_keyword("root") {
     @is_root = true
   } else if input.eat_keyword("inside") {
-    @parents.push(read_parent(edit input))
-    while input.eat(",") { @parents.push(read_parent(edit input)) }
+    @insides.push(read_inside(edit input))
+    while input.eat(",") { @insides.push(read_inside(edit input)) }
   } else if input.eat_keyword("background") {
     if @background is not none {
       fail Mistake { line, message: "`background` is declared twice" }
@@ -78,10 +78,12 @@ fn Block.eat_declaration(edit self, edit input: Reader) -> Bool {
   true
 }
 
-fn read_parent(edit input: Reader) -> Parent {
+fn read_inside(edit input: Reader) -> Inside {
+  component_line = input.line()
   component = input.name("a component's name")
-  state: Text? = if input.eat(":") { input.name("a state's name") } else { none }
-  Parent { component, state }
+  state_line: Int? = if input.eat(":") { input.line() } else { none }
+  state: Text? = if state_line is not none { input.name("a state's name") } else { none }
+  Inside { parent: Parent { component, state }, component_line, state_line }
 }
 
 // A state keeps whatever it doesn't change. If it says `root` or `inside`, that replaces both.
@@ -94,13 +96,13 @@ fn variant_of(component: Str, state: Str, base: Block, changes: Block) -> Varian
     result.labels.get(name) == (changes.labels.get(name) else base.labels.get(name))
   }
 
-  claim if not changes.is_root and changes.parents.size == 0 {
-    result.is_root == base.is_root and result.parents == base.parents
+  claim if not changes.is_root and changes.insides.size == 0 {
+    result.is_root == base.is_root and result.insides == base.insides
   } else {
-    result.is_root == changes.is_root and result.parents == changes.parents
+    result.is_root == changes.is_root and result.insides == changes.insides
   }
 
-  placed = if changes.is_root or not changes.parents.is_empty() { changes } else { base }
+  placed = if changes.is_root or not changes.insides.is_empty() { changes } else { base }
   var labels = base.labels
   for name, label in changes.labels { labels[name] = label }
 
@@ -109,7 +111,7 @@ fn variant_of(component: Str, state: Str, base: Block, changes: Block) -> Varian
     state,
     line: changes.line,
     is_root: placed.is_root,
-    parents: placed.parents,
+    insides: placed.insides,
     background: changes.background else base.background,
     labels,
   }

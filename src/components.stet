@@ -12,13 +12,16 @@ pub data Label { paint: Paint, threshold: Text, line: Int }
 // Something that a component may sit directly inside. With no state, any state will do.
 pub data Parent { component: Text, state: Text? }
 
+// A parent as an `inside` names it, with the line of each of its names.
+pub data Inside { parent: Parent, component_line: Int, state_line: Int? }
+
 // One component in one state, with all that the state inherits.
 pub data Variant {
   component: Text,
   state: Text,
   line: Int,
   is_root: Bool,
-  parents: List<Parent>,
+  insides: List<Inside>,
   background: Paint?,
   labels: Map<Text, Label>,
 }
@@ -26,6 +29,8 @@ pub data Variant {
 pub fn Variant.name(self) -> Text {
   if @state == default_state { @component } else { "{@component}:{@state}" }
 }
+
+fn Variant.parents(self) -> List<Parent> { @insides.map(inside => inside.parent) }
 
 pub spec fn is_painted_with(variant: Variant, paint: Paint) -> Bool {
   variant.background == paint or any _, label in variant.labels { label.paint == paint }
@@ -40,8 +45,9 @@ pub fn paints_of(variant: Variant) -> List<Paint> {
 }
 
 pub spec fn may_sit_inside(inner: Variant, outer: Variant) -> Bool {
-  any parent in inner.parents {
-    parent.component == outer.component and (parent.state is none or parent.state == outer.state)
+  any inside in inner.insides {
+    inside.parent.component == outer.component
+      and (inside.parent.state is none or inside.parent.state == outer.state)
   }
 }
 
@@ -75,12 +81,13 @@ fn index_by_parent(variants: [Variant]) -> Index {
   claim every parent: Parent {
     every inner: Size {
       is_listed(result, parent, inner)
-        == (inner < variants.size and variants[inner].parents.has(parent))
+        == (inner < variants.size
+          and any inside in variants[inner].insides { inside.parent == parent })
     }
   }
 
   var index = Index()
-  for at, variant in variants { list_under(edit index, variant.parents, at) }
+  for at, variant in variants { list_under(edit index, variant.parents(), at) }
 
   index
 }
@@ -110,10 +117,12 @@ fn list_under(edit index: Index, parents: [Parent], added: Size) {
 pub fn check_nesting(variants: [Variant]) {
   declared = Set.of(variants.flat_map(variant => [variant.in_any_state(), variant.in_this_state()]))
   for variant in variants {
-    parent = variant.parents.first_where(each => not declared.has(each)) else continue
+    inside = variant.insides.first_where(each => not declared.has(each.parent)) else continue
+    parent = inside.parent
     name = if parent.state is some(state) { "{parent.component}:{state}" } else { parent.component }
+    has_component = declared.has(Parent { ..parent, state: none })
     fail Mistake {
-      line: variant.line,
+      line: if has_component { inside.state_line } else { inside.component_line },
       message: "`{variant.name()}` is inside `{name}`, which isn't declared",
     }
   }

@@ -95,9 +95,10 @@ fn read_theme(edit input: Reader, edit themes: Map<Text, Theme>) {
   name = input.name("a theme's name")
   if themes.has(name) { fail reader.declared_twice("theme", name, line) }
 
-  parent: Text? = if input.eat_keyword("extends") { input.name("a theme's name") } else { none }
-  if parent is some(extended) and not themes.has(extended) {
-    fail Mistake { line, message: "no theme named `{extended}` is declared above this one" }
+  parent: Text? = if input.eat_keyword("extends") {
+    read_extended(edit input, themes)
+  } else {
+    none
   }
 
   var overrides = Tokens {}, lines = Map<Token, Int>()
@@ -111,6 +112,16 @@ fn read_theme(edit input: Reader, edit themes: Map<Text, Theme>) {
   }
 
   themes[name] = Theme { parent, overrides, lines }
+}
+
+fn read_extended(edit input: Reader, themes: Map<Text, Theme>) -> Text {
+  line = input.line()
+  name = input.name("a theme's name")
+  if not themes.has(name) {
+    fail Mistake { line, message: "no theme named `{name}` is declared above this one" }
+  }
+
+  name
 }
 
 // Whether a theme has its own tokens over those of the theme that it extends, or the common ones.

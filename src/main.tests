@@ -215,6 +215,16 @@ test "an undeclared state is reported where it's written, within a state too" wi
   expect_refused(source, "line 10: `card:late` is inside `screen:lat`, which isn't declared")
 }
 
+test "an overlong formula is refused once, at its own line" with scenarios {
+  source = """
+    threshold body = 125
+    theme light
+    formula contrast(text: color, background: color) = 1{" + 1".repeat(599)}
+    component screen \{ root  background = #FFF  text terms = #000 needs body }
+    """
+  expect_refused(source, "line 3: formula `contrast` is nested too deeply")
+}
+
 // Changes one byte of a valid design, or cuts the design off there.
 test "a damaged design doesn't hang or crash the program" (position: u16, new_byte: u8?) {
   var input = copy lender

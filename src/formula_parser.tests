@@ -161,3 +161,66 @@ test "a generated formula has the value that arithmetic gives" (term: Term, t: R
   source = "{helper} formula contrast(t: color, b: color) = {term.source()} formula unused(x) = x"
   expect parse(source).value(t, b) == term.value(t, b)
 }
+
+// Each place that one expression can have in another, and how many levels that adds. No pair
+// reaches the skipped branches.
+table Wrapper  | form: Str                | levels: Int {
+  parentheses  | "(#)"                    | 0
+  negated      | "-(#)"                   | 1
+  absolute     | "abs(#)"                 | 1
+  left         | "(#) * 1"                | 1
+  right        | "1 - (#)"                | 1
+  base         | "(#) ^ 1"                | 1
+  exponent     | "1 ^ (#)"                | 1
+  smaller      | "min(#, 1)"              | 1
+  larger       | "max(1, #)"              | 1
+  tested       | "if # < 1 then 1 else 2" | 1
+  bound        | "if 1 < # then 1 else 2" | 1
+  taken_then   | "if 1 < 2 then # else 2" | 1
+  taken_else   | "if 2 < 1 then 1 else #" | 1
+  skipped_then | "if 2 < 1 then # else 2" | 1
+  skipped_else | "if 1 < 2 then 1 else #" | 1
+  first        | "add(#, 1)"              | 1
+  second       | "add(1, #)"              | 1
+}
+
+type Wrappers = List<Wrapper> where it.size <= 4
+
+fn refusal_of(source: Str) -> Text? {
+  _ = parse(source) catch Mistake(mistake) { return mistake.text() }
+  none
+}
+
+// The first formula wraps a long sum, and each of the others wraps a call of the one before. Every
+// length of sum that's near the limit is tried.
+test "the first formula over 500 levels is refused, and with none, contrast has a value" (
+  formulas: [Wrappers; 3],
+  is_called: Bool,
+) {
+  for terms in 484..=501 {
+    var lines: List<Text> = ["formula add(a, b) = a + b"], refusals = List<Text>()
+    var body = "x" + " + 1".repeat(terms - 1), depth = terms
+    for n, wrappers in formulas {
+      for wrapper in wrappers { body = wrapper.form.replace("#", body) }
+      depth += wrappers.sum(wrapper => wrapper.levels)
+      lines.push("formula f{n}(x) = {body}")
+      if depth > 500 {
+        refusals.push("line {lines.size}: formula `f{n}` is nested too deeply")
+      }
+
+      body = "f{n}(1)"
+      depth += 1
+    }
+
+    lines.push("formula contrast(t: color, b: color) = {if is_called { body } else { "1" }}")
+    if is_called and depth > 500 {
+      refusals.push("line 5: formula `contrast` is nested too deeply")
+    }
+
+    source = lines.join("\n")
+    expect refusal_of(source) == refusals.first()
+    if refusals.is_empty() {
+      expect parse(source).value(rgb("000"), rgb("FFF")) is not none
+    }
+  }
+}

@@ -42,4 +42,6 @@ None.
 - Contrast is compared with no rounding or tolerance, and is printed rounded down to two places.
 - It's an error to name the first parameter of `contrast` `background`, or the second `text`.
 - If any step of the formula has no finite value for some pair, that text is an error, with no verdict.
-- A formula may nest 500 levels deep, counting each operator in a row and each call.
+- A formula may nest 500 levels deep, counting each operator in a row, each call and the levels of
+  what it calls. The first that goes over is refused at its own line, even if no pair would reach
+  that part, or nothing calls it.

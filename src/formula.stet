@@ -14,32 +14,56 @@ pub type Expression =
   | choice(Comparison, Expression, Expression, then: Expression, otherwise: Expression)
   | call(function: Size, arguments: List<Expression>)
 
-pub data Function { name: Text, body: Expression }
+// This is far deeper than any formula that a person writes, and shallow enough for the stack.
+pub const max_nesting = 500
+
+// `depth` is how many levels the body has, counting those of the functions that it calls.
+pub type Function { name: Text, body: Expression, depth: Int }
+
+// Fails with TooDeep if the body has over `max_nesting` levels, in any of its branches.
+pub fn Function.new(name: Str, take body: Expression, earlier: [Function]) -> Function {
+  depth = body.depth(earlier)
+  if depth > max_nesting { fail TooDeep {} }
+  Function { name, body, depth }
+}
+
+fn Expression.depth(self, functions: [Function]) -> Int {
+  max_depth max_nesting
+
+  1 + match self {
+    :number(_) | :parameter(_) => 0
+    :negate(inner) | :abs(inner) => inner.depth(functions)
+    :binary(_, left, right) => max(left.depth(functions), right.depth(functions))
+    :choice(_, left, right, then, otherwise) => max(
+      max(left.depth(functions), right.depth(functions)),
+      max(then.depth(functions), otherwise.depth(functions)),
+    )
+    :call(position, arguments) => {
+      var deepest = functions[position].depth
+      for argument in arguments { deepest = max(deepest, argument.depth(functions)) }
+      deepest
+    }
+  }
+}
 
 // `entry` is the position of `contrast`. A function only calls those before it.
 pub data Formula { functions: List<Function>, entry: Size }
 
 // The formula has no value for a pair of colors.
-pub type Undefined = not_finite(function: Text) | too_deep
+pub type Undefined = not_finite(function: Text)
 
 pub Undefined is Shown {
   fn text(self) -> Text {
     match self {
       :not_finite(function) => "a step of formula `{function}` has no finite value"
-      :too_deep => "the formula is nested too deeply"
     }
   }
 }
 
-// This is far deeper than any formula that a person writes, and shallow enough for the stack.
-pub const max_nesting = 500
-
 pub fn Formula.contrast(self, text: Rgb, background: Rgb) -> F64 {
   channels = [text.red, text.green, text.blue, background.red, background.green, background.blue]
   function = @functions[@entry]
-  @evaluate(function.body, function.name, channels.map(channel => F64(channel))) catch TooDeep(_) {
-    fail Undefined.too_deep
-  }
+  @evaluate(function.body, function.name, channels.map(channel => F64(channel)))
 }
 
 // The contrast, if it has a value. Claims name this, since they can't suppose that a call returns.
@@ -50,7 +74,6 @@ pub fn Formula.value(self, text: Rgb, background: Rgb) -> F64? {
 }
 
 fn Formula.evaluate(self, expression: Expression, function_name: Str, slots: [F64]) -> F64 {
-  max_depth max_nesting
   claim if succeeds { result.is_finite() }
 
   value = match expression {

@@ -31,11 +31,11 @@ pub fn Formulas.read(edit self, edit input: Reader) {
 
   input.need("=")
   scope = Scope { signatures: @signatures, parameters }
-  body = scope.sum(edit input) catch TooDeep(_) {
+  function = Function(name, scope.sum(edit input), @functions) catch TooDeep(_) {
     fail Mistake { line, message: "formula `{name}` is nested too deeply" }
   }
 
-  @functions.push(Function { name, body })
+  @functions.push(function)
   @signatures[name] = kinds_of(parameters)
 }
 

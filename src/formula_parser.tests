@@ -80,7 +80,8 @@ test "the branch that isn't chosen isn't worked out" {
 
 test "a formula that is too deep is refused" {
   expect mistake_in("formula f(x) = " + "(".repeat(600)) == "formula `f` is nested too deeply"
-  expect value_of("1" + " + 1".repeat(600)) fails Undefined.too_deep
+  expect mistake_in("formula f(x) = 1" + " + 1".repeat(500)) == "formula `f` is nested too deeply"
+  expect value_of("1" + " + 1".repeat(499)) == 500.0
 }
 
 test "each mistake in a formula is explained" {

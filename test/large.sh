@@ -53,3 +53,34 @@ expect_outcome deep.tokens 1 'Checked 2 pairs: 1 readable, 1 failing, 0 errors.'
   echo 'component terms { inside page  text fee = c0 needs body }'
 } > circle.tokens
 expect_outcome circle.tokens 2 'Checked 0 pairs: 0 readable, 0 failing, 1 error.'
+
+expect_refusal() {
+  code=0
+  "$PROGRAM" "$1" > out 2> err || code=$?
+  if [ "$code" != 2 ] || [ -s out ] || [ "$(cat err)" != "readable: $1: $2" ]; then
+    echo "$1: expected 2, no report and '$2', but got $code and '$(cat err)'"
+    exit 1
+  fi
+}
+
+# Of a theme's 100,000 colors, only the last isn't used.
+{
+  awk 'BEGIN {
+    print "theme dark {"
+    for (n = 1; n <= 100000; n++) print "color own" n " = #000"
+    print "}"
+    for (n = 1; n < 100000; n++) print "color alias" n " = own" n
+  }'
+  start_design
+  echo 'component terms { inside page  text fee = #000 needs body }'
+} > stray.tokens
+expect_refusal stray.tokens \
+  'line 100001: color `own100000` in theme `dark` overrides no common one, and nothing uses it'
+
+# A sum of a million terms is refused without running out of stack.
+awk 'BEGIN {
+  printf "formula long(x) = abs(x"
+  for (n = 1; n < 1000000; n++) printf " + 1"
+  print ")"
+}' > long.tokens
+expect_refusal long.tokens 'line 1: formula `long` is nested too deeply'

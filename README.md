@@ -100,7 +100,8 @@ Proved, for every design:
 - **Exit codes.** A design gets 0 just when every theme is sound, and every text reaches its threshold
   in every theme, state and declared nesting, however deep. It gets 1 just when all of that can be
   judged, and some declared nesting makes some text fail. Otherwise it gets 2. If the report can't
-  be written, the code is 3 instead, and a file that can't be read or parsed gets 2.
+  be written, the code is 3 instead, and a file that can't be read or parsed, or has a misspelled
+  override, gets 2.
 - **Sound themes.** A theme is refused, with at least one error, just when it has a missing or
   circular alias, lacks a threshold that some text needs, or leaves a root see-through.
 - **Misspelled overrides.** The command never succeeds while a theme has a color or threshold that
@@ -127,12 +128,13 @@ passes for want of a background.
 
 Only tested:
 - Reading the command line, and reading the file's text as declarations.
-- Working out the formula, which is done in 64-bit floating point.
+- Working out the formula, which is done in 64-bit floating point, and refusing one that's too deep.
 - That every error is reported, once and at the right line, and that a nesting is a shortest one.
 - The counts and totals, and which pairs `--show` lists.
 - Writing out what was found: the report's wording, names, colors, alias chains and rounded values.
 
 Tests compare every line of a report, for each `--show`, with a separate, plain model's. Their
 generated designs have several roots and thresholds, broken themes, formulas with a gap, and states
-that change their texts and places. Generated formulas are compared with plain arithmetic, and the
+that change their texts and places. Generated formulas are compared with plain arithmetic, and
+tried on both sides of the limit on depth. Undeclared names are tried in generated layouts. The
 scripts in test/ run the built program on very large designs.

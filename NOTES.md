@@ -12,6 +12,8 @@ None.
 6. The command never succeeds while some text went unchecked.
 7. The command never succeeds while a theme declares a color or threshold that overrides no common
    one and that nothing uses.
+8. With every change that `--mend` prints pasted in order, the design has no error, every text that
+   was `ok` still is, and just the texts listed as still failing fail.
 
 ## Other rules
 - Every depth that the declarations allow is checked.
@@ -45,3 +47,9 @@ None.
 - A formula may nest 500 levels deep, counting each operator in a row, each call and the levels of
   what it calls. The first that goes over is refused at its own line, even if no pair would reach
   that part, or nothing calls it.
+- For `--mend`, a name's final digits are all those at its end, read as a whole number of any length.
+  So `red-050` and `red-50` are candidates for each other, and `red-` isn't one for either.
+- A text that's mended just by what its theme inherits is under no change, but the totals count it.
+- The totals of `--mend` have commas from 1,000 up, as the report's do.
+- Of several names after `--mend` that no theme has, the first is reported. Spaces aren't trimmed.
+- An empty or repeated name after `--mend` is refused before the file is read.

@@ -9,11 +9,12 @@ import ./tokens { Token, Tokens, is_override }
 import ./usage
 
 // `common` has the tokens that are declared outside every theme. `themes` has all of each theme's
-// tokens, including those that it inherits.
+// tokens, including those that it inherits. `parents` has the theme that each one extends, if any.
 pub data Design {
   formula: Formula,
   common: Tokens,
   themes: Map<Text, Tokens>,
+  parents: Map<Text, Text>,
   variants: List<Variant>,
 }
 
@@ -56,7 +57,8 @@ pub fn parse(text: Str) -> Design {
     fail Mistake { line: none, message: "there is no `text` to check" }
   }
 
-  parsed = Design { formula, themes: inherit(common, themes), common, variants }
+  parents = Map.of_pairs(themes.filter_map((name, theme) => (name, try theme.parent)))
+  parsed = Design { formula, themes: inherit(common, themes), parents, common, variants }
   check_overrides(parsed, themes)
   parsed
 }

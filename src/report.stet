@@ -225,7 +225,7 @@ fn Subject.describe_background(self, background: Rgb) -> Text {
 }
 
 // Rounding to the nearest could show a failing 4.499 as 4.50, which would seem to pass.
-fn rounded_down(contrast: F64) -> Text {
+pub fn rounded_down(contrast: F64) -> Text {
   nearest = contrast.round_to(2)
   (if nearest > contrast { nearest - 0.01 } else { nearest }).to_fixed(2)
 }

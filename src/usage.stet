@@ -14,6 +14,12 @@ pub fn used_colors(checked: Design) -> Set<Text> {
   used
 }
 
+// Returns the colors that stay in use however the themes define one color.
+pub fn used_apart_from(take checked: Design, color: Text) -> Set<Text> {
+  for _, edit tokens in checked.themes { _ = tokens.colors.swap_remove(color) }
+  used_colors(checked)
+}
+
 pub fn used_thresholds(checked: Design) -> Set<Text> {
   claim every name: Text { result.has(name) == is_threshold_used(checked, name) }
 

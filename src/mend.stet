@@ -1,0 +1,97 @@
+// Works out which declarations would mend failing text, one color and one theme at a time.
+import ./aliases { Paint, Source }
+import ./assessment { Assessment, TextId }
+import ./choice { Choice, Question }
+import ./design { Design }
+import ./usage
+
+// A text that goes from failing to `ok`, with its lowest values.
+pub data Mended { text: TextId, before: F64, after: F64 }
+
+// A declaration to paste into a theme. A shield keeps the old definition from its parent's change.
+pub data Change { theme: Text, color: Text, paint: Paint, is_shield: Bool, mended: List<Mended> }
+
+// `before` has the themes as they're written, and `after` has them with every change pasted.
+pub data Plan { changes: List<Change>, before: Themes, after: Themes }
+
+pub type Themes = Map<Text, Assessment>
+
+pub data UnknownColor { name: Text }
+
+// Fails with the first color that no theme has.
+pub fn plan(checked: Design, take before: Themes, colors: [Text]) -> Plan {
+  for name in colors {
+    if not checked.themes.any((_, tokens) => tokens.colors.has(name)) { fail UnknownColor { name } }
+  }
+
+  var after = before, changes = List<Change>()
+  for color in colors { changes.append(mend_color(checked, edit after, color)) }
+
+  Plan { changes, before, after }
+}
+
+// A theme only takes on its parent's change when its own turn comes, which is after its parent's.
+// Until then, `themes` has it as it was when this color's turn began.
+fn mend_color(checked: Design, edit themes: Themes, color: Text) -> List<Change> {
+  var declarations = Declarations(checked, themes, color), changes = List<Change>()
+  for theme in themes.keys() {
+    definition = themes[theme].tokens.colors.get(color) else continue
+    current = match checked.parents.get(theme) {
+      some(parent) if definition.theme != theme => themes[parent].tokens.colors[color]
+      else => definition
+    }
+
+    must_keep_source = declarations.has_last_use(theme)
+    best =
+      choice.choose(checked, themes[theme], Question { theme, color, current, must_keep_source })
+    if best.action is not :leave {
+      change = Change(theme, color, themes[theme], best)
+      declarations.sources[theme] = change.paint.source
+      changes.push(change)
+    }
+
+    themes[theme] = best.after
+  }
+
+  changes
+}
+
+fn Change.new(theme: Text, color: Text, before: Assessment, best: Choice) -> Change {
+  after = best.after
+  mended = before.failing
+    .filter(text => not after.failing.has(text))
+    .map(text => Mended { text, before: before.lowest[text], after: after.lowest[text] })
+  Change {
+    theme,
+    color,
+    paint: after.tokens.colors[color],
+    is_shield: best.action is :restore,
+    mended,
+  }
+}
+
+// The themes' own declarations of one color. `sources` has what each of them names, and `safe` has
+// the colors that need none of them as a use, because they're common or something else uses them.
+type Declarations { sources: Map<Text, Source>, safe: Set<Text> }
+
+fn Declarations.new(checked: Design, themes: Themes, color: Text) -> Declarations {
+  var pasted = checked, sources = Map<Text, Source>()
+  for theme, assessed in themes {
+    pasted.themes[theme] = assessed.tokens
+    if assessed.tokens.colors.get(color) is some(paint) and paint.theme == theme {
+      sources[theme] = paint.source
+    }
+  }
+
+  var safe = usage.used_apart_from(pasted, color)
+  safe.extend(checked.common.colors.keys())
+  Declarations { sources, safe }
+}
+
+// Whether a theme's declaration is all that keeps a color from passing for a misspelled override.
+fn Declarations.has_last_use(self, theme: Text) -> Bool {
+  source = @sources.get(theme) else return false
+  source is :alias(name)
+    and not @safe.has(name)
+    and not @sources.any((other, named) => named == source and other != theme)
+}

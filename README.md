@@ -24,6 +24,40 @@ It exits with 0 if all text is readable, 1 if some pair fails, 2 if there's an e
 or the command line, and 3 if the report couldn't be written. If its reader stops early, as `head`
 does, it exits with 141.
 
+## Mending failing text
+
+`--mend` takes the colors that may change, joined by commas. In place of the report, it prints
+declarations to paste into themes, each replacing any that the theme has for that color. It writes
+no file.
+
+    $ tmp/main examples/lender.tokens --mend danger,text.muted
+    theme light: color danger = red-800
+      mends late-notice / late-fee: lowest 4.14 -> 8.23
+    theme outdoor: color text.muted = ink at 75%
+      mends terms / interest-rate: lowest 6.11 -> 7.16
+    Changes: 2. Failing texts: 2 before, 0 after.
+
+Paste them all. The design then has no error, every text that was `ok` still is, and just those
+listed as `still fails` fail. A line that ends in `// as before` shields a theme from its parent's
+change.
+
+**It tries only these candidates, one color at a time,** so a text that still fails may yet be mended
+by another value, or by two colors changing together. It takes the colors as you give them, and for
+each, the themes in the file's order. For a color that was `SOURCE at P%`, it tries in turn:
+1. No change, so the theme gets whatever it now has or inherits.
+2. The old definition.
+3. If P is below 100, SOURCE at each percentage from 1 to 100, the nearest first, the higher on a tie.
+4. If SOURCE is a name like `red-600`, the theme's colors that differ from it just in their final
+   digits, at P%, the nearest number first.
+5. SOURCE with 1% of black over it, then 1% of white, and so on up to 100%, at P%.
+
+It rules out any that would get the file refused, give the theme an error, or make a text fail that
+was `ok` there. Of the rest, it takes the first that leaves the theme the fewest failing texts.
+
+The exit code is that of the file as written, so it's 1 even if everything could be mended. A design
+with an error gets its usual output, and otherwise `--show` has no effect. A name that's empty,
+repeated or in no theme gets 2.
+
 ## A design file
 
 ```

@@ -1,11 +1,14 @@
-// readable FILE [--show few|failing|all]
+// readable FILE [--show few|failing|all] [--mend COLORS]
 //
 // Checks that the text in a design file is readable in every theme, state and nesting.
 import cli
 import io
 import system
+import ./advice
+import ./assessment
 import ./design
 import ./meaning { can_show_unreadable_text, is_sound, outcome }
+import ./mend
 import ./report { Show, Tally }
 
 // Checks that the text in a design file is readable in every theme, state and nesting.
@@ -13,9 +16,19 @@ import ./report { Show, Tally }
 data Options {
   file: cli.File,
   show: Show = :few,  // which pairs to list in full
+  mend: ColorList?,   // say how these colors, joined by commas, could mend failing text
 }
 
-Options is cli.Cli { file as "FILE", show as "--show" }
+Options is cli.Cli { file as "FILE", show as "--show", mend as "--mend COLORS" }
+
+type ColorList = Text where is_color_list(it), "can't have an empty or repeated name"
+
+fn is_color_list(list: Str) -> Bool {
+  names = names_in(list)
+  not names.has("") and Set.of(names).size == names.size
+}
+
+fn names_in(list: Str) -> List<Text> { list.split(',').map(name => "{name}") }
 
 const exit_readable: u8 = 0
 const exit_failing: u8 = 1
@@ -76,11 +89,27 @@ fn main() -> u8 {
     )
   }
 
+  proof meaning.failure_is_unreadable_text(parsed)
+
+  // A design with an error gets its report, even with `--mend`.
+  if options.mend is some(colors) and assessment.assess_themes(parsed) is some(themes) {
+    plan = mend.plan(parsed, themes, names_in(colors)) catch unknown {
+      name = system.unquoted_line(unknown.name)
+      return io.report(exit_unchecked, "readable: {options.file}: no theme has a color `{name}`")
+    }
+
+    io.with_stdout(add => advice.write(plan, parsed.variants, add)) catch e {
+      return io.report(exit_output_lost, "readable: the list of changes is incomplete: {e}")
+    }
+
+    is_readable = plan.before.all((_, theme) => theme.failing.is_empty())
+    return if is_readable { exit_readable } else { exit_failing }
+  }
+
   var tally = Tally {}
   io.with_stdout(add => { tally = report.write(parsed, options.show, add) }) catch e {
     return io.report(exit_output_lost, "readable: the report is incomplete: {e}")
   }
 
-  proof meaning.failure_is_unreadable_text(parsed)
   exit_code(tally)
 }

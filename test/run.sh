@@ -31,6 +31,10 @@ code=0
 "$PROGRAM" mended.tokens > /dev/full 2> err || code=$?
 [ "$code" = 3 ] || { echo "expected exit code 3 for a full disk, but got $code"; exit 1; }
 
+code=0
+"$PROGRAM" "$example" --mend danger > /dev/full 2> err || code=$?
+[ "$code" = 3 ] || { echo "expected exit code 3 for lost advice, but got $code"; exit 1; }
+
 expect_exit 2 "$PROGRAM" missing
 expect_text err 'no such file or folder'
 

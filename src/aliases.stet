@@ -113,6 +113,13 @@ fn fade_along(links: [Paint], literal: Rgba) -> Rgba {
   faded
 }
 
+// Returns the color that a chain would have if a name, which needn't be on it, had another value.
+pub fn Chain.color_with(self, name: Str, value: Rgba) -> Rgba {
+  at = @links.find_where(link => link.source is :alias(target) and target == name)
+    else return @color
+  fade_along(@links[..at + 1], value)
+}
+
 // Writes a chain as in `text.muted -> ink (dark) at 60% -> #FFFFFF`. A name that a theme has
 // overridden is followed by that theme.
 pub fn describe(links: [Paint]) -> Text {

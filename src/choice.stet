@@ -3,6 +3,7 @@ import ./aliases { Paint }
 import ./assessment { Assessment, assess }
 import ./candidates
 import ./design { Design }
+import ./preview { Preview }
 
 // `current` is what the theme has or inherits, now that its parent has had its turn. With
 // `must_keep_source`, the file would be refused if the definition stopped naming its source.
@@ -25,9 +26,12 @@ pub fn choose(checked: Design, before: Assessment, question: Question) -> Choice
     none => Choice { action: :restore, after: before }
   }
 
+  if best.after.failing.is_empty() { return best }
+  quick = Preview(checked, before, name)
   for paint in candidates.alternatives(before.tokens.colors, former) {
     if best.after.failing.is_empty() { break }
     if question.must_keep_source and paint.source != former.source { continue }
+    if not quick.may_help(paint, best.after.failing) { continue }
     after = try_definition(checked, before, name, paint) else continue
     if after.failing.size < best.after.failing.size { best = Choice { action: :replace, after } }
   }

@@ -84,3 +84,40 @@ awk 'BEGIN {
   print ")"
 }' > long.tokens
 expect_refusal long.tokens 'line 1: formula `long` is nested too deeply'
+
+# Mends the color `c`. Each design has a text that can't be mended, so every candidate is tried.
+expect_mending() {
+  echo 'component note { inside page  text hint = #EEE needs body }' >> "$1"
+  code=0
+  timeout 30 "$PROGRAM" "$1" --mend c > out || code=$?
+  if [ "$code" != 1 ] || [ "$(tail -n 1 out)" != "$2" ]; then
+    echo "$1: expected 1 and '$2', but got $code and '$(tail -n 1 out)'"
+    exit 1
+  fi
+}
+
+# 10,000 pairs, whose texts and backgrounds all depend on a color with 3,000 others in its scale.
+{
+  start_design
+  echo 'color c = gray-0 at 50%  color gray-0 = #101828'
+  awk 'BEGIN {
+    for (n = 1; n <= 3000; n++) printf "color gray-%d = #%06X\n", n, n * 5000
+    for (n = 0; n < 10000; n++) {
+      print "component row" n " { inside page  background = c at " (n % 9) "%  text t = c needs body }"
+    }
+  }'
+} > wide.tokens
+expect_mending wide.tokens 'Changes: 1. Failing texts: 10,001 before, 1 after.'
+
+# With that change pasted, the report agrees.
+sed "s/^theme light\$/theme light { $(sed -n 's/^theme light: //p' out) }/" wide.tokens > pasted.tokens
+expect_outcome pasted.tokens 1 'Checked 10,001 pairs: 10,000 readable, 1 failing, 0 errors.'
+
+# 5,000 themes, each of which inherits the change from the one above it.
+{
+  start_design
+  echo 'color c = #999  theme t1 extends light'
+  awk 'BEGIN { for (n = 2; n < 5000; n++) print "theme t" n " extends t" (n - 1) }'
+  echo 'component terms { inside page  text fee = c needs body }'
+} > heirs.tokens
+expect_mending heirs.tokens 'Changes: 1. Failing texts: 10,000 before, 5,000 after.'

@@ -1,9 +1,10 @@
 // Gives each text of one theme its verdict and its lowest value, without writing a report.
+import ./components { Label }
 import ./design { Design }
-import ./formula { Formula }
-import ./scene { Ink, Scene }
+import ./meaning { can_be_unreadable, has_failure, has_verdict, is_checkable, outcome }
+import ./report { Subject }
+import ./scene { Scene }
 import ./tokens { Tokens }
-import ./verdict { Pair }
 
 // One text in one state: the position of its variant, and its own among that variant's texts.
 pub data TextId { surface: Size, position: Size }
@@ -11,13 +12,56 @@ pub data TextId { surface: Size, position: Size }
 // A theme that has no error. `failing` is in the report's order.
 pub data Assessment { tokens: Tokens, lowest: Map<TextId, F64>, failing: Set<TextId> }
 
+spec fn label_of(checked: Design, text: TextId) -> Label? {
+  labels = (try checked.variants.get(text.surface)).labels
+  if text.position < labels.size { labels.value_at(text.position) } else { none }
+}
+
+// Whether some declared nesting makes a text unreadable, in a theme with these tokens.
+pub spec fn can_fail(checked: Design, tokens: Tokens, text: TextId) -> Bool {
+  label_of(checked, text) is some(label) and can_be_unreadable(checked, tokens, text.surface, label)
+}
+
+// Whether the theme has no error, and just the texts in `failing` fail there.
+pub spec fn is_accurate(checked: Design, theme: Assessment) -> Bool {
+  is_checkable(checked, theme.tokens) and every text: TextId {
+    theme.failing.has(text) == can_fail(checked, theme.tokens, text)
+  }
+}
+
 // Returns none if a theme with these tokens has any error.
-pub fn assess(checked: Design, take tokens: Tokens) -> Assessment? {
+pub fn assess(checked: Design, tokens: Tokens) -> Assessment? {
+  claim (result is not none) == is_checkable(checked, tokens)
+  claim if result is some(theme) {
+    identical(theme.tokens, tokens) and is_accurate(checked, theme)
+  }
+
   themed = Scene(checked.variants, tokens) catch _ { return none }
   var lowest = Map<TextId, F64>(), failing = Set<TextId>()
   for surface, look in themed.looks {
+    invariant every at in 0..surface {
+      every _, label in checked.variants[at].labels { has_verdict(checked, tokens, at, label) }
+    }
+
+    invariant every text: TextId {
+      failing.has(text) == (text.surface < surface and can_fail(checked, tokens, text))
+    }
+
+    spec labels = checked.variants[surface].labels
     for position, ink in look.inks {
-      worst = try worst_pair(themed, surface, ink, checked.formula)
+      invariant every at in 0..position {
+        has_verdict(checked, tokens, surface, labels.value_at(at))
+      }
+
+      invariant every text: TextId {
+        failing.has(text)
+          == ((text.surface < surface or (text.surface == surface and text.position < position))
+            and can_fail(checked, tokens, text))
+      }
+
+      subject = Subject { scene: themed, surface, ink }
+      proof report.subject_is_label(subject, checked, tokens, labels.value_at(position))
+      worst = try subject.worst_pair(checked.formula)
       text = TextId { surface, position }
       lowest[text] = worst.contrast
       if not worst.is_readable { failing.add(text) }
@@ -27,20 +71,44 @@ pub fn assess(checked: Design, take tokens: Tokens) -> Assessment? {
   Assessment { tokens, lowest, failing }
 }
 
+// Whether these are the design's themes as they're written, each with its true verdicts.
+pub spec fn assesses(themes: Map<Text, Assessment>, checked: Design) -> Bool {
+  every name: Text { themes.has(name) == checked.themes.has(name) }
+    and every name, theme in themes {
+      identical(checked.themes.get(name), theme.tokens) and is_accurate(checked, theme)
+    }
+}
+
 // Returns none if any theme has an error.
 pub fn assess_themes(checked: Design) -> Map<Text, Assessment>? {
+  claim (result is none) == (outcome(checked) == 2)
+  claim if result is some(themes) { assesses(themes, checked) }
+
   var themes = Map<Text, Assessment>()
   for theme, tokens in checked.themes { themes[theme] = try assess(checked, tokens) }
 
   themes
 }
 
-fn worst_pair(themed: Scene, surface: Size, ink: Ink, formula: Formula) -> Pair? {
-  pairs = verdict.judge(
-    themed.backgrounds, surface, ink.chain.color, formula, ink.minimum,
-  ) catch _ {
-    return none
-  }
+pub proof fn failing_gives_outcome(themes: Map<Text, Assessment>, checked: Design) {
+  require assesses(themes, checked)
+  claim outcome(checked) == if every _, theme in themes { theme.failing.size == 0 } { 0 } else { 1 }
 
-  pairs.min_by(pair => pair.contrast) else panic("a root leads to every variant")
+  prove every _, theme in themes {
+    (theme.failing.size > 0) == has_failure(checked, theme.tokens)
+  } by {
+    failing_is_failure(checked, theme)
+  }
+}
+
+proof fn failing_is_failure(checked: Design, theme: Assessment) {
+  require is_accurate(checked, theme)
+  claim (theme.failing.size > 0) == has_failure(checked, theme.tokens)
+
+  prove every at, variant in checked.variants {
+    every n in 0..variant.labels.size {
+      theme.failing.has(TextId { surface: at, position: n })
+        == can_be_unreadable(checked, theme.tokens, at, variant.labels.value_at(n))
+    }
+  }
 }

@@ -1,9 +1,10 @@
 // Chooses the best definition of one color in one theme.
 import ./aliases { Paint }
-import ./assessment { Assessment, assess }
+import ./assessment { Assessment, TextId, assess, can_fail, is_accurate }
 import ./candidates
 import ./design { Design }
 import ./preview { Preview }
+import ./tokens { differs_only_in }
 
 // `current` is what the theme has or inherits, now that its parent has had its turn. With
 // `must_keep_source`, the file would be refused if the definition stopped naming its source.
@@ -14,8 +15,19 @@ pub type Action = leave | restore | replace
 // `after` is the theme with the definition that was chosen.
 pub data Choice { action: Action, after: Assessment }
 
+// Whether a theme still has no error, and has no failing text that was `ok` before.
+pub spec fn is_unharmed(checked: Design, before: Assessment, after: Assessment) -> Bool {
+  is_accurate(checked, after) and every text: TextId {
+    if can_fail(checked, after.tokens, text) { can_fail(checked, before.tokens, text) }
+  }
+}
+
 // `before` is the theme as it stood when this color's turn began.
 pub fn choose(checked: Design, before: Assessment, question: Question) -> Choice {
+  proved require is_accurate(checked, before)
+  claim is_unharmed(checked, before, result.after)
+  claim differs_only_in(result.after.tokens, before.tokens, [question.color])
+
   name = question.color
   former = Paint { ..before.tokens.colors[name], theme: question.theme }
 
@@ -41,9 +53,14 @@ pub fn choose(checked: Design, before: Assessment, question: Question) -> Choice
 
 // Returns none if the theme would have an error, or a text that was `ok` would fail.
 fn try_definition(checked: Design, before: Assessment, name: Text, paint: Paint) -> Assessment? {
+  proved require is_accurate(checked, before)
+  claim if result is some(after) {
+    is_unharmed(checked, before, after) and differs_only_in(after.tokens, before.tokens, [name])
+  }
+
   if before.tokens.colors[name] == paint { return before }
-  var tokens = before.tokens
-  tokens.colors[name] = paint
-  after = try assess(checked, tokens)
+  var pasted = copy before.tokens
+  pasted.colors[name] = paint
+  after = try assess(checked, pasted)
   if before.failing.has_all(after.failing) { after } else { none }
 }

@@ -55,9 +55,23 @@ fn main() -> u8 {
     }
   }
 
-  // Once a design is read, the exit code is the one that it means, unless the report was lost.
+  // Once a design is read, the exit code is the one that it means, unless the output was lost, or
+  // `--mend` names a color that no theme has.
   claim every design.parse(_) returned checked {
-    result == if io.with_stdout returned _ { outcome(checked) } else { 3 }
+    result
+      == if mend.plan failed _ {
+        2
+      } else if io.with_stdout returned _ {
+        outcome(checked)
+      } else {
+        3
+      }
+  }
+
+  // Nothing is mended without `--mend`, or in a design that has an error.
+  claim before mend.plan(checked, _, _) {
+    outcome(checked) != 2
+      and any cli.read<Options>(_, _, _, _, _) returned given { given.mend is not none }
   }
 
   // With no design it's 2. A wrong command line and `--help` are left to `cli.report`.
@@ -102,6 +116,7 @@ fn main() -> u8 {
       return io.report(exit_output_lost, "readable: the list of changes is incomplete: {e}")
     }
 
+    proof assessment.failing_gives_outcome(themes, parsed)
     is_readable = plan.before.all((_, theme) => theme.failing.is_empty())
     return if is_readable { exit_readable } else { exit_failing }
   }

@@ -1,8 +1,9 @@
 // Works out which declarations would mend failing text, one color and one theme at a time.
 import ./aliases { Paint, Source }
-import ./assessment { Assessment, TextId }
-import ./choice { Choice, Question }
+import ./assessment { Assessment, TextId, assesses, is_accurate }
+import ./choice { Choice, Question, is_unharmed }
 import ./design { Design }
+import ./tokens { differs_only_in }
 import ./usage
 
 // A text that goes from failing to `ok`, with its lowest values.
@@ -18,14 +19,45 @@ pub type Themes = Map<Text, Assessment>
 
 pub data UnknownColor { name: Text }
 
+spec fn are_unharmed(checked: Design, before: Themes, after: Themes) -> Bool {
+  every name: Text { after.has(name) == before.has(name) } and every name, theme in before {
+    after.get(name) is some(mended) and is_unharmed(checked, theme, mended)
+  }
+}
+
+// Whether each theme has kept its thresholds, and all but these colors.
+spec fn change_only(colors: [Text], before: Themes, after: Themes) -> Bool {
+  every name, theme in before {
+    after.get(name) is some(mended) and differs_only_in(mended.tokens, theme.tokens, colors)
+  }
+}
+
 // Fails with the first color that no theme has.
-pub fn plan(checked: Design, take before: Themes, colors: [Text]) -> Plan {
+pub fn plan(checked: Design, before: Themes, colors: [Text]) -> Plan {
+  proved require assesses(before, checked)
+  claim fails == any name in colors {
+    every _, theme in checked.themes { not theme.colors.has(name) }
+  }
+
+  // No theme ends up with an error or with failing text that was `ok`, and the texts that are
+  // listed as still failing are just those that do.
+  claim if succeeds {
+    identical(result.before, before) and are_unharmed(checked, before, result.after)
+  }
+
+  // Text is never mended by lowering a threshold, or by a color that the designer didn't offer.
+  claim if succeeds { change_only(colors, before, result.after) }
+
   for name in colors {
     if not checked.themes.any((_, tokens) => tokens.colors.has(name)) { fail UnknownColor { name } }
   }
 
   var after = before, changes = List<Change>()
-  for color in colors { changes.append(mend_color(checked, edit after, color)) }
+  for color in colors {
+    invariant are_unharmed(checked, before, after) and change_only(colors, before, after)
+
+    changes.append(mend_color(checked, edit after, color))
+  }
 
   Plan { changes, before, after }
 }
@@ -33,8 +65,13 @@ pub fn plan(checked: Design, take before: Themes, colors: [Text]) -> Plan {
 // A theme only takes on its parent's change when its own turn comes, which is after its parent's.
 // Until then, `themes` has it as it was when this color's turn began.
 fn mend_color(checked: Design, edit themes: Themes, color: Text) -> List<Change> {
+  proved require every _, theme in themes { is_accurate(checked, theme) }
+  claim are_unharmed(checked, old themes, themes) and change_only([color], old themes, themes)
+
   var declarations = Declarations(checked, themes, color), changes = List<Change>()
   for theme in themes.keys() {
+    invariant are_unharmed(checked, old themes, themes) and change_only([color], old themes, themes)
+
     definition = themes[theme].tokens.colors.get(color) else continue
     current = match checked.parents.get(theme) {
       some(parent) if definition.theme != theme => themes[parent].tokens.colors[color]

@@ -9,7 +9,7 @@ test "a preview agrees with a full assessment, for each candidate in the lender'
   before = assessment.assess(checked, tokens) else panic("it has no error")
   quick = Preview(checked, before, name)
   for paint in candidates.alternatives(tokens.colors, tokens.colors[name]) {
-    var pasted = tokens
+    var pasted = copy tokens
     pasted.colors[name] = paint
     helps = assessment.assess(checked, pasted) is some(after) and after.failing.is_empty()
     expect quick.may_help(paint, before.failing) == helps

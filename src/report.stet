@@ -106,7 +106,25 @@ fn Tally.summary(self) -> Text {
 }
 
 // One piece of text, in one state and one theme.
-type Subject { scene: read Scene, surface: Size, ink: read Ink }
+pub data Subject { scene: read Scene, surface: Size, ink: read Ink }
+
+// Returns none if the formula has no value for some pair.
+pub fn Subject.worst_pair(self, formula: Formula) -> Pair? {
+  claim (result is not none) == @is_judged(formula)
+  claim if result is some(worst) {
+    @has_pair(formula, worst)
+      and @is_lowest(formula, worst)
+      and worst.is_readable == not @can_fail(formula)
+  }
+
+  pairs = verdict.judge(
+    @scene.backgrounds, @surface, @ink.chain.color, formula, @ink.minimum,
+  ) catch _ {
+    return none
+  }
+
+  pairs.min_by(pair => pair.contrast) else panic("a root leads to every variant")
+}
 
 fn Subject.write(
   self,

@@ -36,7 +36,7 @@ spec fn Subject.is_lowest(self, formula: Formula, pair: Pair) -> Bool {
   }
 }
 
-proof fn subject_is_label(subject: Subject, checked: Design, tokens: Tokens, label: Label) {
+pub proof fn subject_is_label(subject: Subject, checked: Design, tokens: Tokens, label: Label) {
   require is_scene_of(subject.scene, checked.variants, tokens)
   require is_ink_of(subject.ink, label, tokens)
   claim subject.is_judged(checked.formula) == has_verdict(checked, tokens, subject.surface, label)

@@ -27,6 +27,13 @@ pub spec fn is_override(merged: Tokens, inherited: Tokens, overrides: Tokens) ->
   }
 }
 
+// Whether two themes have the same thresholds, and the same colors apart from `changed`.
+pub spec fn differs_only_in(after: Tokens, before: Tokens, changed: [Text]) -> Bool {
+  identical(after.thresholds, before.thresholds) and every name: Text {
+    changed.has(name) or after.colors.get(name) == before.colors.get(name)
+  }
+}
+
 // Aliases stay unresolved here, so one that is inherited follows its target's override.
 pub fn Tokens.overridden_by(self, overrides: Tokens) -> Tokens {
   claim is_override(result, self, overrides)

@@ -1,4 +1,6 @@
 // Gives each text of one theme its verdict and its lowest value, without writing a report.
+part assessment_proof
+
 import ./components { Label }
 import ./design { Design }
 import ./meaning { can_be_unreadable, has_failure, has_verdict, is_checkable, outcome }
@@ -88,27 +90,4 @@ pub fn assess_themes(checked: Design) -> Map<Text, Assessment>? {
   for theme, tokens in checked.themes { themes[theme] = try assess(checked, tokens) }
 
   themes
-}
-
-pub proof fn failing_gives_outcome(themes: Map<Text, Assessment>, checked: Design) {
-  require assesses(themes, checked)
-  claim outcome(checked) == if every _, theme in themes { theme.failing.size == 0 } { 0 } else { 1 }
-
-  prove every _, theme in themes {
-    (theme.failing.size > 0) == has_failure(checked, theme.tokens)
-  } by {
-    failing_is_failure(checked, theme)
-  }
-}
-
-proof fn failing_is_failure(checked: Design, theme: Assessment) {
-  require is_accurate(checked, theme)
-  claim (theme.failing.size > 0) == has_failure(checked, theme.tokens)
-
-  prove every at, variant in checked.variants {
-    every n in 0..variant.labels.size {
-      theme.failing.has(TextId { surface: at, position: n })
-        == can_be_unreadable(checked, theme.tokens, at, variant.labels.value_at(n))
-    }
-  }
 }

@@ -58,6 +58,9 @@ The exit code is that of the file as written, so it's 1 even if everything could
 with an error gets its usual output, and otherwise `--show` has no effect. A name that's empty,
 repeated or in no theme gets 2.
 
+One color in a design of 10,000 pairs takes a few seconds or less. It's slowest where tints nest
+inside themselves, since a fainter tint makes far more backgrounds.
+
 ## A design file
 
 ```
@@ -135,7 +138,7 @@ Proved, for every design:
   in every theme, state and declared nesting, however deep. It gets 1 just when all of that can be
   judged, and some declared nesting makes some text fail. Otherwise it gets 2. If the report can't
   be written, the code is 3 instead, and a file that can't be read or parsed, or has a misspelled
-  override, gets 2.
+  override, gets 2. So does a run whose `--mend` names a color that no theme has.
 - **Sound themes.** A theme is refused, with at least one error, just when it has a missing or
   circular alias, lacks a threshold that some text needs, or leaves a root see-through.
 - **Misspelled overrides.** The command never succeeds while a theme has a color or threshold that
@@ -156,6 +159,11 @@ Proved, for every design:
   tested.
 - **Rounding.** Blending and `at` follow the rounding rule, and a blended channel lies between the two
   it mixes.
+- **Mending.** In the themes that `--mend` ends up with, every theme is sound and every text can be
+  judged, no text fails that was `ok`, and the texts that it finds still failing are just those that
+  fail. No threshold has changed, nor the definition of any color that you didn't name. A design with
+  an error is never mended. That pasting the printed lines gives just those themes, and doesn't get
+  the file refused for an unused color, is only tested.
 
 Checked on every run, and tested: that a root leads to every component and state, so that no text
 passes for want of a background.
@@ -165,10 +173,13 @@ Only tested:
 - Working out the formula, which is done in 64-bit floating point, and refusing one that's too deep.
 - That every error is reported, once and at the right line, and that a nesting is a shortest one.
 - The counts and totals, and which pairs `--show` lists.
+- Which candidates `--mend` tries, that it chooses the best, and the texts and values that it lists.
 - Writing out what was found: the report's wording, names, colors, alias chains and rounded values.
 
 Tests compare every line of a report, for each `--show`, with a separate, plain model's. Their
 generated designs have several roots and thresholds, broken themes, formulas with a gap, and states
 that change their texts and places. Generated formulas are compared with plain arithmetic, and
 tried on both sides of the limit on depth. Undeclared names are tried in generated layouts. The
+output of `--mend` is compared with that of a model which pastes each candidate into the file and
+reads the report, for generated colors and overrides in one set of components and themes. The
 scripts in test/ run the built program on very large designs.

@@ -1,7 +1,10 @@
 # Notes
 
 ## Open questions
-None.
+- With `--theme`, `--mend` mends "only that theme", but the themes that extend it inherit its changes.
+  Where that would give one an error or make its `ok` text fail, rule 8 wins, and that theme gets an
+  `// as before` line. Is that wanted? The other way to keep rule 8 is to pass over such a candidate,
+  which prints nothing for other themes but can leave the chosen one unmended.
 
 ## Rules that must always hold
 1. Text is never called readable if some nesting that we declared makes it fall below its threshold.
@@ -13,7 +16,9 @@ None.
 7. The command never succeeds while a theme declares a color or threshold that overrides no common
    one and that nothing uses.
 8. With every change that `--mend` prints pasted in order, the design has no error, every text that
-   was `ok` still is, and just the texts listed as still failing fail.
+   was `ok` still is, and just the texts listed as still failing fail. With `--theme`, that list
+   covers just that theme, and the rest holds in every theme.
+9. A theme's section of the report is the same with `--theme` as without it.
 
 ## Other rules
 - Every depth that the declarations allow is checked.
@@ -49,7 +54,14 @@ None.
   that part, or nothing calls it.
 - For `--mend`, a name's final digits are all those at its end, read as a whole number of any length.
   So `red-050` and `red-50` are candidates for each other, and `red-` isn't one for either.
-- A text that's mended just by what its theme inherits is under no change, but the totals count it.
+- A text that's mended just by what its theme inherits is under no change, but the totals count it,
+  unless `--theme` names another theme.
 - The totals of `--mend` have commas from 1,000 up, as the report's do.
 - Of several names after `--mend` that no theme has, the first is reported. Spaces aren't trimmed.
 - An empty or repeated name after `--mend` is refused before the file is read.
+- With `--theme`, an `// as before` line for another theme counts as a change. Whether one is needed
+  is decided a color at a time, as without `--theme`, so it stays even if a later color would have
+  undone the harm.
+- With `--theme`, text that already fails in a theme that extends it may get better or worse, unlisted.
+- Whatever follows `--theme` is the name, even if it's empty or starts with a dash.
+- Of several names after `--mend` that the theme after `--theme` lacks, the first is reported.

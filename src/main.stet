@@ -122,7 +122,9 @@ fn main() -> u8 {
   }
 
   var tally = Tally {}
-  io.with_stdout(add => { tally = report.write(parsed, options.show, add) }) catch e {
+  io.with_stdout(add => {
+    tally = report.write(parsed, :every_theme, options.show, add)
+  }) catch e {
     return io.report(exit_output_lost, "readable: the report is incomplete: {e}")
   }
 

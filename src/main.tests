@@ -232,7 +232,7 @@ test "a damaged design doesn't hang or crash the program" (position: u16, new_by
   if new_byte is some(byte) { input[index] = byte } else { input.truncate(index) }
   _ = tasks.isolated(limits: tasks.Limits { cpu: :total(5s), memory: 1 << 28 }, () => {
     parsed = design.parse(input.utf8_lossy()) catch _ { return Tally {} }
-    report.write(parsed, :all, _ => {})
+    report.write(parsed, :every_theme, :all, _ => {})
   })
 }
 

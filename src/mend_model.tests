@@ -90,7 +90,10 @@ fn Sheet.verdicts(self, themes: [Theme]) -> List<Verdict>? {
   var parsed = design.parse(@source()) catch _ { return none }
   parsed.themes.retain((name, _) => themes.any(theme => theme.name == name))
   var written = List<u8>(), verdicts = List<Verdict>(), theme = ""
-  if report.write(parsed, :few, piece => written.extend(piece)).errors > 0 { return none }
+  if report.write(parsed, :every_theme, :few, piece => written.extend(piece)).errors > 0 {
+    return none
+  }
+
   for line in written.utf8_lossy().lines() {
     match line.words().list() {
       ["theme", name] => theme = name

@@ -3,6 +3,7 @@
 import ./design
 import ./report { Show, Tally }
 import ./samples { Color, Inside, Sample, Tokens, Words, hex }
+import ./scope { Scope }
 
 // A color, with the line and the theme's block that it was written in.
 data Written { color: Color, line: Int, theme: Text? = none }
@@ -395,15 +396,21 @@ fn World.theme_lines(self, section: Str, show: Show, edit tally: Tally) -> Text 
   lines
 }
 
-fn report_of(source: Str, show: Show) -> (Text, Tally) {
+fn report_of(source: Str, show: Show, scope: Scope = :every_theme) -> (Text, Tally) {
   var written = List<u8>()
-  tally = report.write(design.parse(source), show, piece => written.extend(piece))
+  tally = report.write(design.parse(source), scope, show, piece => written.extend(piece))
   (written.into_text() else panic("a report is text"), tally)
 }
 
 fn refusal_of(source: Str) -> Text? {
   _ = design.parse(source) catch mistake { return mistake.text() }
   none
+}
+
+fn totals_line(tally: Tally) -> Text {
+  "Checked {(tally.readable + tally.failing).with_noun("pair", "pairs")}: "
+    + "{tally.readable.with_commas()} readable, {tally.failing.with_commas()} failing, "
+    + "{tally.errors.with_noun("error", "errors")}.\n"
 }
 
 fn expect_model_agrees(sample: Sample) {
@@ -424,13 +431,18 @@ fn expect_model_agrees(sample: Sample) {
   for show in [Show.few, :failing, :all] {
     var expected = "", tally = Tally {}
     for n, world in worlds {
-      expected.add("theme {world.theme}\n{world.theme_lines(sections[n], show, edit tally)}\n")
+      // A theme's section is the same by itself, where the totals are just its own.
+      var own = Tally {}
+      section = "theme {world.theme}\n{world.theme_lines(sections[n], show, edit own)}\n"
+      expect report_of(source, show, :only(world.theme)) == (section + totals_line(own), own)
+
+      expected.add(section)
+      tally.readable += own.readable
+      tally.failing += own.failing
+      tally.errors += own.errors
     }
 
-    expected.add("Checked {(tally.readable + tally.failing).with_noun("pair", "pairs")}: ")
-    expected.add("{tally.readable.with_commas()} readable, {tally.failing.with_commas()} failing, ")
-    expected.add("{tally.errors.with_noun("error", "errors")}.\n")
-    expect report_of(source, show) == (expected, tally)
+    expect report_of(source, show) == (expected + totals_line(tally), tally)
   }
 }
 

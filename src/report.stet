@@ -11,6 +11,7 @@ import ./meaning { can_be_unreadable, has_failure, has_verdict, is_checkable }
 import ./nesting { Spot }
 import ./origin { Origin }
 import ./scene { Ink, Scene, is_ink_of, is_scene_of }
+import ./scope { Scope }
 import ./tokens { Tokens }
 import ./verdict { Pair, Unjudged, reaches }
 
@@ -25,17 +26,21 @@ const few_pairs = 5
 pub data Tally { readable: Size = 0, failing: Size = 0, errors: Size = 0 }
 
 // The report can be far larger than the design, so it's passed to `add` a piece at a time.
-pub fn write(checked: Design, show: Show, add: fn([u8]) fails io.Error) -> Tally {
+pub fn write(checked: Design, scope: Scope, show: Show, add: fn([u8]) fails io.Error) -> Tally {
   claim if succeeds {
-    (result.errors == 0) == every _, tokens in checked.themes { is_checkable(checked, tokens) }
+    (result.errors == 0) == every theme, tokens in checked.themes {
+      if scope.has(theme) { is_checkable(checked, tokens) }
+    }
   }
 
   claim if succeeds {
-    (result.failing > 0) == any _, tokens in checked.themes { has_failure(checked, tokens) }
+    (result.failing > 0)
+      == any theme, tokens in checked.themes { scope.has(theme) and has_failure(checked, tokens) }
   }
 
   var tally = Tally {}
   for theme, tokens in checked.themes {
+    if not scope.has(theme) { continue }
     add("theme {theme}\n")
     write_theme(checked, tokens, show, edit tally, add)
     add("\n")

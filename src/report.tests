@@ -7,7 +7,7 @@ const basics = """
 
 fn report_of(text: Str, show: Show = :few) -> Text {
   var written = List<u8>()
-  _ = write(design.parse(text), show, piece => written.extend(piece))
+  _ = write(design.parse(text), :every_theme, show, piece => written.extend(piece))
   written.into_text() else panic("a report is text")
 }
 

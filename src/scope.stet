@@ -1,0 +1,9 @@
+// Which themes are reported or mended. The others are still checked for errors.
+pub type Scope = every_theme | only(Text)
+
+pub fn Scope.has(self, theme: Text) -> Bool {
+  match self {
+    :every_theme => true
+    :only(name) => theme == name
+  }
+}

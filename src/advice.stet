@@ -5,6 +5,7 @@ import ./assessment { TextId }
 import ./components { Variant }
 import ./mend { Change, Plan, Themes }
 import ./report { rounded_down }
+import ./scope { Scope }
 
 pub fn write(plan: Plan, variants: [Variant], add: fn([u8]) fails io.Error) {
   for change in plan.changes {
@@ -16,6 +17,7 @@ pub fn write(plan: Plan, variants: [Variant], add: fn([u8]) fails io.Error) {
   }
 
   for theme, assessed in plan.after {
+    if not plan.scope.has(theme) { continue }
     for text in assessed.failing {
       lowest = rounded_down(assessed.lowest[text])
       add("still fails in {theme}: {title(variants, text)}: lowest {lowest}\n")
@@ -23,7 +25,8 @@ pub fn write(plan: Plan, variants: [Variant], add: fn([u8]) fails io.Error) {
   }
 
   add("Changes: {plan.changes.size.with_commas()}. ")
-  add("Failing texts: {count_failing(plan.before)} before, {count_failing(plan.after)} after.\n")
+  add("Failing texts: {count_failing(plan.before, plan.scope)} before, ")
+  add("{count_failing(plan.after, plan.scope)} after.\n")
 }
 
 fn declaration(change: Change) -> Text {
@@ -36,6 +39,7 @@ fn title(variants: [Variant], text: TextId) -> Text {
   "{variant.name()} / {variant.labels.key_at(text.position)}"
 }
 
-fn count_failing(themes: Themes) -> Text {
-  themes.map((_, assessed) => assessed.failing.size).sum().with_commas()
+fn count_failing(themes: Themes, scope: Scope) -> Text {
+  counts = themes.map((theme, assessed) => if scope.has(theme) { assessed.failing.size } else { 0 })
+  counts.sum().with_commas()
 }

@@ -6,10 +6,10 @@ const basics = """
   component page \{ root  background = paper  text fee = ink needs body }
   """
 
-fn advice_for(colors: Str, declarations: Str) -> List<Text> {
+fn advice_for(colors: Str, declarations: Str, scope: Scope = :every_theme) -> List<Text> {
   checked = design.parse("{basics}\n{declarations}")
   themes = assessment.assess_themes(checked) else panic("it has no error")
-  plan = mend.plan(checked, themes, colors.split(',').map(name => "{name}"))
+  plan = mend.plan(checked, themes, scope, colors.split(',').map(name => "{name}"))
   var written = List<u8>()
   write(plan, checked.variants, piece => written.extend(piece))
   written.utf8_lossy().lines().map(line => "{line}")
@@ -119,4 +119,63 @@ test "a threshold isn't a color" {
   expect advice_for("ink,body,x", "color ink = #000  theme light") fails mend.UnknownColor {
     name: "body",
   }
+}
+
+test "other themes are neither mended nor listed, and a parent's change isn't assumed" {
+  themes = "color ink = #969696  theme light  theme print extends light  theme plain"
+  theme = each("light", "print", "plain")
+  expect advice_for("ink", themes, :only(theme)) == [
+    "theme {theme}: color ink = #818181",
+    "  mends page / fee: lowest 105.00 -> 126.00",
+    "Changes: 1. Failing texts: 1 before, 0 after.",
+  ]
+}
+
+test "the themes that extend the one being mended are shielded, however far below" {
+  expect advice_for(
+    "ink",
+    """
+      color ink = gray-1  color gray-1 = #EEE  color gray-2 = #222  theme light
+      theme print extends light
+      theme dark extends print \{ color paper = #000 }
+      theme night extends dark
+      theme loop extends light \{ color gray-2 = ink }
+      """,
+    :only("light"),
+  )
+    == [
+      "theme light: color ink = gray-2",
+      "  mends page / fee: lowest 17.00 -> 221.00",
+      "theme dark: color ink = gray-1  // as before",
+      "theme loop: color ink = gray-1  // as before",
+      "Changes: 3. Failing texts: 1 before, 0 after.",
+    ]
+}
+
+test "two changes that only harm another theme together get one shield" {
+  expect advice_for(
+    "ink,tint",
+    """
+      component card \{ inside page  background = tint  text sum = #000 needs body }
+      component badge \{ inside page  background = badge  text new = mark needs body }
+      color ink = #969696  color tint = #505050  color badge = #FFF  color mark = #000
+      theme light
+      theme print extends light \{ color badge = tint  color mark = ink  threshold body = 25 }
+      """,
+    :only("light"),
+  ).filter(line => not line.starts_with(" "))
+    == [
+      "theme light: color ink = #818181",
+      "theme light: color tint = #7D7D7D",
+      "theme print: color tint = #505050  // as before",
+      "Changes: 3. Failing texts: 2 before, 0 after.",
+    ]
+}
+
+test "with one theme to mend, a use in another counts, but not one that it inherits" {
+  noon = "theme noon \{ color sun = #969696  color ink = sun }  theme heir extends noon"
+  dusk = "theme dusk \{ color sun = #969696  color ink = sun }"
+  expect advice_for("ink", noon, :only("noon"))[0]
+    == "still fails in noon: page / fee: lowest 105.00"
+  expect advice_for("ink", "{noon}  {dusk}", :only("noon"))[0] == "theme noon: color ink = #818181"
 }

@@ -8,7 +8,14 @@ import ./tokens { differs_only_in }
 
 // `current` is what the theme has or inherits, now that its parent has had its turn. With
 // `must_keep_source`, the file would be refused if the definition stopped naming its source.
-pub data Question { theme: Text, color: Text, current: Paint, must_keep_source: Bool }
+// Without `may_replace`, the theme isn't being mended, and at most gets its old definition back.
+pub data Question {
+  theme: Text,
+  color: Text,
+  current: Paint,
+  must_keep_source: Bool,
+  may_replace: Bool,
+}
 
 pub type Action = leave | restore | replace
 
@@ -38,7 +45,7 @@ pub fn choose(checked: Design, before: Assessment, question: Question) -> Choice
     none => Choice { action: :restore, after: before }
   }
 
-  if best.after.failing.is_empty() { return best }
+  if best.after.failing.is_empty() or not question.may_replace { return best }
   quick = Preview(checked, before, name)
   for paint in candidates.alternatives(before.tokens.colors, former) {
     if best.after.failing.is_empty() { break }

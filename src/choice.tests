@@ -9,7 +9,8 @@ fn chosen(colors: Str, page: Str, inherited: Str = "c", must_keep_source: Bool =
   tokens = checked.themes["light"]
   before = assess(checked, tokens) else panic("it has no error")
   current = tokens.colors[inherited]
-  best = choose(checked, before, Question { theme: "light", color: "c", current, must_keep_source })
+  question = Question { theme: "light", color: "c", current, must_keep_source, may_replace: true }
+  best = choose(checked, before, question)
   "{best.action.name} {aliases.describe([best.after.tokens.colors["c"]])}"
 }
 

@@ -69,7 +69,7 @@ fn main() -> u8 {
   }
 
   // Nothing is mended without `--mend`, or in a design that has an error.
-  claim before mend.plan(checked, _, _) {
+  claim before mend.plan(checked, _, _, _) {
     outcome(checked) != 2
       and any cli.read<Options>(_, _, _, _, _) returned given { given.mend is not none }
   }
@@ -107,7 +107,7 @@ fn main() -> u8 {
 
   // A design with an error gets its report, even with `--mend`.
   if options.mend is some(colors) and assessment.assess_themes(parsed) is some(themes) {
-    plan = mend.plan(parsed, themes, names_in(colors)) catch unknown {
+    plan = mend.plan(parsed, themes, :every_theme, names_in(colors)) catch unknown {
       name = system.unquoted_line(unknown.name)
       return io.report(exit_unchecked, "readable: {options.file}: no theme has a color `{name}`")
     }

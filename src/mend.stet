@@ -3,6 +3,7 @@ import ./aliases { Paint, Source }
 import ./assessment { Assessment, TextId, assesses, is_accurate }
 import ./choice { Choice, Question, is_unharmed }
 import ./design { Design }
+import ./scope { Scope }
 import ./tokens { differs_only_in }
 import ./usage
 
@@ -12,8 +13,9 @@ pub data Mended { text: TextId, before: F64, after: F64 }
 // A declaration to paste into a theme. A shield keeps the old definition from its parent's change.
 pub data Change { theme: Text, color: Text, paint: Paint, is_shield: Bool, mended: List<Mended> }
 
-// `before` has the themes as they're written, and `after` has them with every change pasted.
-pub data Plan { changes: List<Change>, before: Themes, after: Themes }
+// `before` has the themes as they're written, and `after` has them with every change pasted. Both
+// have the themes outside `scope` too, since those may inherit a change.
+pub data Plan { scope: Scope, changes: List<Change>, before: Themes, after: Themes }
 
 pub type Themes = Map<Text, Assessment>
 
@@ -32,11 +34,11 @@ spec fn change_only(colors: [Text], before: Themes, after: Themes) -> Bool {
   }
 }
 
-// Fails with the first color that no theme has.
-pub fn plan(checked: Design, before: Themes, colors: [Text]) -> Plan {
+// Fails with the first color that no theme in `scope` has.
+pub fn plan(checked: Design, before: Themes, scope: Scope, colors: [Text]) -> Plan {
   proved require assesses(before, checked)
   claim fails == any name in colors {
-    every _, theme in checked.themes { not theme.colors.has(name) }
+    every theme, tokens in checked.themes { not (scope.has(theme) and tokens.colors.has(name)) }
   }
 
   // No theme ends up with an error or with failing text that was `ok`, and the texts that are
@@ -49,22 +51,24 @@ pub fn plan(checked: Design, before: Themes, colors: [Text]) -> Plan {
   claim if succeeds { change_only(colors, before, result.after) }
 
   for name in colors {
-    if not checked.themes.any((_, tokens) => tokens.colors.has(name)) { fail UnknownColor { name } }
+    is_known = checked.themes.any((theme, tokens) => scope.has(theme) and tokens.colors.has(name))
+    if not is_known { fail UnknownColor { name } }
   }
 
   var after = before, changes = List<Change>()
   for color in colors {
     invariant are_unharmed(checked, before, after) and change_only(colors, before, after)
 
-    changes.append(mend_color(checked, edit after, color))
+    changes.append(mend_color(checked, edit after, scope, color))
   }
 
-  Plan { changes, before, after }
+  Plan { scope, changes, before, after }
 }
 
 // A theme only takes on its parent's change when its own turn comes, which is after its parent's.
-// Until then, `themes` has it as it was when this color's turn began.
-fn mend_color(checked: Design, edit themes: Themes, color: Text) -> List<Change> {
+// Until then, `themes` has it as it was when this color's turn began. A theme outside `scope` has
+// its turn too, so that it's shielded if what it inherits would harm it.
+fn mend_color(checked: Design, edit themes: Themes, scope: Scope, color: Text) -> List<Change> {
   proved require every _, theme in themes { is_accurate(checked, theme) }
   claim are_unharmed(checked, old themes, themes) and change_only([color], old themes, themes)
 
@@ -79,8 +83,8 @@ fn mend_color(checked: Design, edit themes: Themes, color: Text) -> List<Change>
     }
 
     must_keep_source = declarations.has_last_use(theme)
-    best =
-      choice.choose(checked, themes[theme], Question { theme, color, current, must_keep_source })
+    question = Question { theme, color, current, must_keep_source, may_replace: scope.has(theme) }
+    best = choice.choose(checked, themes[theme], question)
     if best.action is not :leave {
       change = Change(theme, color, themes[theme], best)
       declarations.sources[theme] = change.paint.source

@@ -6,6 +6,7 @@ import ./design
 import ./mend
 import ./report
 import ./samples { hex }
+import ./scope { Scope }
 
 // `sun` isn't common, so a file that has it has to use it.
 type Name = ink | tint | paper | hint | g1 | g2 | g3 | sun
@@ -110,6 +111,10 @@ fn Sheet.verdicts(self, themes: [Theme]) -> List<Verdict>? {
   verdicts
 }
 
+fn Sheet.sound_verdicts(self, themes: [Theme]) -> List<Verdict> {
+  @verdicts(themes) else panic("the design has no error")
+}
+
 fn Sheet.definition(self, theme: Theme?, color: Name) -> Definition? {
   if @colors.get((theme, color)) is some(own) { return own }
   match try theme {
@@ -175,7 +180,8 @@ fn does_harm(before: [Verdict], after: [Verdict]) -> Bool {
 }
 
 // Pastes the best candidate, and returns its lines. `start` is the sheet as the color's turn began.
-fn Sheet.mend(edit self, start: Sheet, theme: Theme, color: Name) -> Text {
+// A theme that isn't being mended only chooses between no change and the old definition.
+fn Sheet.mend(edit self, start: Sheet, theme: Theme, color: Name, is_mended: Bool) -> Text {
   former = start.definition(theme, color) else return ""
   before = start.verdicts([theme]) else panic("a turn starts with no error")
   candidates = start.candidates(theme, former)
@@ -184,7 +190,7 @@ fn Sheet.mend(edit self, start: Sheet, theme: Theme, color: Name) -> Text {
     verdicts = @pasted(theme, color, candidate).verdicts([theme]) else continue
     if does_harm(before, verdicts) { continue }
     allowed.push((n, verdicts))
-    if count_failing(verdicts) == 0 { break }
+    if count_failing(verdicts) == 0 or not is_mended { break }
   }
 
   (best, after) = allowed.min_by(((n, verdicts)) => (count_failing(verdicts), n))
@@ -234,13 +240,44 @@ fn sheet_of(scale: [Literal; 3], overrides: [Override]) -> Sheet {
   sheet
 }
 
-fn advice_for(source: Str, colors: [Name]) -> Text {
+fn advice_for(source: Str, only: Theme?, colors: [Name]) -> Text {
+  scope: Scope = if only is some(theme) { :only(theme.name) } else { :every_theme }
   checked = design.parse(source)
   themes = assessment.assess_themes(checked) else panic("it has no error")
-  plan = mend.plan(checked, themes, colors.map(color => "{color.name}"))
+  plan = mend.plan(checked, themes, scope, colors.map(color => "{color.name}"))
   var written = List<u8>()
   advice.write(plan, checked.variants, piece => written.extend(piece))
   written.into_text() else panic("advice is text")
+}
+
+fn expect_model_agrees(written: Sheet, only: Theme?, colors: [Name]) {
+  mended: List<Theme> = if only is some(theme) { [theme] } else { copy Theme.all }
+  if colors.has(:sun) and mended.all(theme => written.definition(theme, :sun) is none) {
+    expect advice_for(written.source(), only, colors) fails mend.UnknownColor { name: "sun" }
+    return
+  }
+
+  var sheet = written, expected = ""
+  for color in colors {
+    start = sheet
+    for theme in Theme.all {
+      expected.add(sheet.mend(start, theme, color, mended.has(theme)))
+    }
+  }
+
+  // No theme is harmed, whether or not it's one that was mended.
+  expect not does_harm(written.sound_verdicts(Theme.all), sheet.sound_verdicts(Theme.all))
+
+  changes = expected.count(": color ")
+  before = written.sound_verdicts(mended)
+  after = sheet.sound_verdicts(mended)
+  for verdict in after.filter(each => not each.is_ok) {
+    expected.add("still fails in {verdict.theme}: {verdict.text}: lowest {verdict.lowest}\n")
+  }
+
+  expected.add("Changes: {changes}. ")
+  expected.add("Failing texts: {count_failing(before)} before, {count_failing(after)} after.\n")
+  expect advice_for(written.source(), only, colors) == expected
 }
 
 test "--mend matches the model, and pasting its changes does no harm" (
@@ -250,28 +287,16 @@ test "--mend matches the model, and pasting its changes does no harm" (
   second: Name,
 ) {
   set_time_limit(120s)
-  colors = Set.of([first, second]).keys()
-  var sheet = sheet_of(scale, overrides), expected = ""
-  if colors.has(:sun) and not sheet.source().contains("color sun") {
-    expect advice_for(sheet.source(), colors) fails mend.UnknownColor { name: "sun" }
-    return
-  }
+  expect_model_agrees(sheet_of(scale, overrides), none, Set.of([first, second]).keys())
+}
 
-  printed = advice_for(sheet.source(), colors)
-  before = sheet.verdicts(Theme.all) else panic("it has no error")
-  for color in colors {
-    start = sheet
-    for theme in Theme.all { expected.add(sheet.mend(start, theme, color)) }
-  }
-
-  changes = expected.count(": color ")
-  after = sheet.verdicts(Theme.all) else panic("the pasted design has no error")
-  expect not does_harm(before, after)
-  for verdict in after.filter(each => not each.is_ok) {
-    expected.add("still fails in {verdict.theme}: {verdict.text}: lowest {verdict.lowest}\n")
-  }
-
-  expected.add("Changes: {changes}. ")
-  expected.add("Failing texts: {count_failing(before)} before, {count_failing(after)} after.\n")
-  expect printed == expected
+test "--mend matches the model for one theme, and pasting its changes harms no other" (
+  scale: [Literal; 3],
+  overrides: [Override; 8],
+  only: Theme,
+  first: Name,
+  second: Name,
+) {
+  set_time_limit(120s)
+  expect_model_agrees(sheet_of(scale, overrides), only, Set.of([first, second]).keys())
 }

@@ -1,4 +1,4 @@
-// readable FILE [--show few|failing|all] [--mend COLORS]
+// readable FILE [--show few|failing|all] [--mend COLORS] [--theme NAME]
 //
 // Checks that the text in a design file is readable in every theme, state and nesting.
 import cli
@@ -10,16 +10,21 @@ import ./design
 import ./meaning { can_show_unreadable_text, is_sound, outcome }
 import ./mend
 import ./report { Show, Tally }
+import ./scope { Scope }
 
 // Checks that the text in a design file is readable in every theme, state and nesting.
 // Exits with 0 if it all is, 1 if some pair fails, and 2 if something couldn't be checked.
+// With --theme, 0 and 1 are about just that theme, but an error in any theme still gets 2.
 data Options {
   file: cli.File,
-  show: Show = :few,  // which pairs to list in full
-  mend: ColorList?,   // say how these colors, joined by commas, could mend failing text
+  show: Show = :few,    // which pairs to list in full
+  mend: ColorList?,     // say how these colors, joined by commas, could mend failing text
+  theme: cli.AnyText?,  // report or mend just this theme
 }
 
-Options is cli.Cli { file as "FILE", show as "--show", mend as "--mend COLORS" }
+Options is cli.Cli {
+  file as "FILE", show as "--show", mend as "--mend COLORS", theme as "--theme NAME"
+}
 
 type ColorList = Text where is_color_list(it), "can't have an empty or repeated name"
 
@@ -42,6 +47,18 @@ fn exit_code(tally: Tally) -> u8 {
     exit_failing
   } else {
     exit_readable
+  }
+}
+
+// `lack` says what the design doesn't have, up to its name.
+fn refuse_name(file: cli.File, lack: LogLine, name: Str) -> u8 {
+  io.report(exit_unchecked, "readable: {file}: {lack} `{system.unquoted_line(name)}`")
+}
+
+fn color_lack(scope: Scope) -> LogLine {
+  match scope {
+    :every_theme => "no theme has a color"
+    :only(theme) => "theme `{system.unquoted_line(theme)}` has no color"
   }
 }
 
@@ -105,26 +122,33 @@ fn main() -> u8 {
 
   proof meaning.failure_is_unreadable_text(parsed)
 
-  // A design with an error gets its report, even with `--mend`.
-  if options.mend is some(colors) and assessment.assess_themes(parsed) is some(themes) {
-    plan = mend.plan(parsed, themes, :every_theme, names_in(colors)) catch unknown {
-      name = system.unquoted_line(unknown.name)
-      return io.report(exit_unchecked, "readable: {options.file}: no theme has a color `{name}`")
+  // A design with an error in any theme gets its whole report, even with `--theme` or `--mend`.
+  var scope = Scope.every_theme
+  has_request = options.theme is not none or options.mend is not none
+  if has_request and assessment.assess_themes(parsed) is some(themes) {
+    if options.theme?.text() is some(name) {
+      if not themes.has(name) { return refuse_name(options.file, "there is no theme", name) }
+      scope = :only(name)
     }
 
-    io.with_stdout(add => advice.write(plan, parsed.variants, add)) catch e {
-      return io.report(exit_output_lost, "readable: the list of changes is incomplete: {e}")
-    }
+    if options.mend is some(colors) {
+      plan = mend.plan(parsed, themes, scope, names_in(colors)) catch unknown {
+        return refuse_name(options.file, color_lack(scope), unknown.name)
+      }
 
-    proof assessment.failing_gives_outcome(themes, parsed)
-    is_readable = plan.before.all((_, theme) => theme.failing.is_empty())
-    return if is_readable { exit_readable } else { exit_failing }
+      io.with_stdout(add => advice.write(plan, parsed.variants, add)) catch e {
+        return io.report(exit_output_lost, "readable: the list of changes is incomplete: {e}")
+      }
+
+      proof assessment.failing_gives_outcome(themes, parsed)
+      fails_as_written =
+        plan.before.any((name, theme) => scope.has(name) and not theme.failing.is_empty())
+      return if fails_as_written { exit_failing } else { exit_readable }
+    }
   }
 
   var tally = Tally {}
-  io.with_stdout(add => {
-    tally = report.write(parsed, :every_theme, options.show, add)
-  }) catch e {
+  io.with_stdout(add => { tally = report.write(parsed, scope, options.show, add) }) catch e {
     return io.report(exit_output_lost, "readable: the report is incomplete: {e}")
   }
 

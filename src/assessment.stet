@@ -3,9 +3,10 @@ part assessment_proof
 
 import ./components { Label }
 import ./design { Design }
-import ./meaning { can_be_unreadable, has_failure, has_verdict, is_checkable, outcome }
+import ./meaning { can_be_unreadable, has_error, has_failure, has_verdict, is_checkable, outcome }
 import ./report { Subject }
 import ./scene { Scene }
+import ./scope { Scope }
 import ./tokens { Tokens }
 
 // One text in one state: the position of its variant, and its own among that variant's texts.
@@ -83,7 +84,7 @@ pub spec fn assesses(themes: Map<Text, Assessment>, checked: Design) -> Bool {
 
 // Returns none if any theme has an error.
 pub fn assess_themes(checked: Design) -> Map<Text, Assessment>? {
-  claim (result is none) == (outcome(checked) == 2)
+  claim (result is none) == has_error(checked)
   claim if result is some(themes) { assesses(themes, checked) }
 
   var themes = Map<Text, Assessment>()

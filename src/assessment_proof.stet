@@ -1,9 +1,10 @@
 // Why the themes' assessments give the exit code that the design means.
 part of assessment
 
-pub proof fn failing_gives_outcome(themes: Map<Text, Assessment>, checked: Design) {
+pub proof fn failing_gives_outcome(themes: Map<Text, Assessment>, checked: Design, scope: Scope) {
   require assesses(themes, checked)
-  claim outcome(checked) == if every _, theme in themes { theme.failing.size == 0 } { 0 } else { 1 }
+  claim outcome(checked, scope)
+    == if any name, theme in themes { scope.has(name) and theme.failing.size > 0 } { 1 } else { 0 }
 
   prove every _, theme in themes {
     (theme.failing.size > 0) == has_failure(checked, theme.tokens)

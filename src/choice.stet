@@ -34,6 +34,7 @@ pub fn choose(checked: Design, before: Assessment, question: Question) -> Choice
   proved require is_accurate(checked, before)
   claim is_unharmed(checked, before, result.after)
   claim differs_only_in(result.after.tokens, before.tokens, [question.color])
+  claim question.may_replace or result.action is not :replace
 
   name = question.color
   former = Paint { ..before.tokens.colors[name], theme: question.theme }

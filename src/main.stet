@@ -6,8 +6,8 @@ import io
 import system
 import ./advice
 import ./assessment
-import ./design
-import ./meaning { can_show_unreadable_text, is_sound, outcome }
+import ./design { Design }
+import ./meaning { can_show_unreadable_text, has_error, is_sound, outcome }
 import ./mend
 import ./report { Show, Tally }
 import ./scope { Scope }
@@ -62,6 +62,14 @@ fn color_lack(scope: Scope) -> LogLine {
   }
 }
 
+spec fn scope_of(given: Options) -> Scope {
+  if given.theme is some(name) { :only(name.text()) } else { :every_theme }
+}
+
+spec fn names_unknown_theme(given: Options, checked: Design) -> Bool {
+  given.theme is some(name) and not checked.themes.has(name.text())
+}
+
 fn main() -> u8 {
   // The design is what the file on the command line holds.
   claim before design.parse(source) {
@@ -73,33 +81,47 @@ fn main() -> u8 {
   }
 
   // Once a design is read, the exit code is the one that it means, unless the output was lost, or
-  // `--mend` names a color that no theme has.
-  claim every design.parse(_) returned checked {
-    result
-      == if mend.plan failed _ {
-        2
-      } else if io.with_stdout returned _ {
-        outcome(checked)
-      } else {
-        3
-      }
+  // `--theme` or `--mend` names something that isn't there.
+  claim every cli.read<Options>(_, _, _, _, _) returned given {
+    every design.parse(_) returned checked {
+      result
+        == if mend.plan failed _
+            or (names_unknown_theme(given, checked) and not has_error(checked)) {
+              2
+            } else if io.with_stdout returned _ {
+              outcome(checked, scope_of(given))
+            } else {
+              3
+            }
+    }
   }
 
-  // Nothing is mended without `--mend`, or in a design that has an error.
-  claim before mend.plan(checked, _, _, _) {
-    outcome(checked) != 2
-      and any cli.read<Options>(_, _, _, _, _) returned given { given.mend is not none }
+  // Nothing is mended without `--mend`, or in a design that has an error, and just the themes that
+  // were asked for are.
+  claim before mend.plan(checked, _, mended, _) {
+    not has_error(checked) and any cli.read<Options>(_, _, _, _, _) returned given {
+      given.mend is not none and mended == scope_of(given)
+    }
+  }
+
+  // The report has the themes that were asked for, or all of them if any has an error.
+  claim before report.write(checked, reported, _, _) {
+    any cli.read<Options>(_, _, _, _, _) returned given {
+      reported == if has_error(checked) { Scope.every_theme } else { scope_of(given) }
+    }
   }
 
   // With no design it's 2. A wrong command line and `--help` are left to `cli.report`.
   claim cli.read<Options> failed _ or design.parse returned _ or result == 2
 
-  // It never succeeds while a theme is unsound or text can be unreadable, and never fails a design
-  // for a background that can't occur.
-  claim every design.parse(_) returned checked {
-    if result == 0 or result == 1 {
-      every _, tokens in checked.themes { is_sound(checked.variants, tokens) }
-        and can_show_unreadable_text(checked) == (result == 1)
+  // It never succeeds while any theme is unsound, or text can be unreadable in one that was asked
+  // for, and never fails a design for a background that can't occur.
+  claim every cli.read<Options>(_, _, _, _, _) returned given {
+    every design.parse(_) returned checked {
+      if result == 0 or result == 1 {
+        every _, tokens in checked.themes { is_sound(checked.variants, tokens) }
+          and can_show_unreadable_text(checked, scope_of(given)) == (result == 1)
+      }
     }
   }
 
@@ -120,7 +142,7 @@ fn main() -> u8 {
     )
   }
 
-  proof meaning.failure_is_unreadable_text(parsed)
+  proof meaning.failure_is_unreadable_text(parsed, scope_of(options))
 
   // A design with an error in any theme gets its whole report, even with `--theme` or `--mend`.
   var scope = Scope.every_theme
@@ -140,7 +162,7 @@ fn main() -> u8 {
         return io.report(exit_output_lost, "readable: the list of changes is incomplete: {e}")
       }
 
-      proof assessment.failing_gives_outcome(themes, parsed)
+      proof assessment.failing_gives_outcome(themes, parsed, scope)
       fails_as_written =
         plan.before.any((name, theme) => scope.has(name) and not theme.failing.is_empty())
       return if fails_as_written { exit_failing } else { exit_readable }

@@ -4,6 +4,7 @@ import ./aliases { Palette, color_in, is_broken }
 import ./color { Rgb, Rgba }
 import ./components { Label, Variant, may_sit_inside }
 import ./design { Design }
+import ./scope { Scope }
 import ./tokens { Token, Tokens }
 
 spec fn has_alias_of(palette: Palette, name: Text) -> Bool {
@@ -145,17 +146,26 @@ pub spec fn has_failure(checked: Design, tokens: Tokens) -> Bool {
   }
 }
 
-// The exit code that README.md promises for a design.
-pub spec fn outcome(checked: Design) -> Int {
-  if any _, tokens in checked.themes { not is_checkable(checked, tokens) } { return 2 }
-  if any _, tokens in checked.themes { has_failure(checked, tokens) } { 1 } else { 0 }
+pub spec fn has_error(checked: Design) -> Bool {
+  any _, tokens in checked.themes { not is_checkable(checked, tokens) }
 }
 
-// Whether a borrower could meet unreadable text: in some theme, at the end of some declared
-// nesting.
-pub spec fn can_show_unreadable_text(checked: Design) -> Bool {
-  any _, tokens in checked.themes {
-    any nesting: Nesting {
+// The exit code that README.md promises for a design. An error counts in any theme, but a failure
+// only in `scope`.
+pub spec fn outcome(checked: Design, scope: Scope) -> Int {
+  if has_error(checked) { return 2 }
+  if any theme, tokens in checked.themes { scope.has(theme) and has_failure(checked, tokens) } {
+    1
+  } else {
+    0
+  }
+}
+
+// Whether a borrower could meet unreadable text: in some theme of `scope`, at the end of some
+// declared nesting.
+pub spec fn can_show_unreadable_text(checked: Design, scope: Scope) -> Bool {
+  any theme, tokens in checked.themes {
+    scope.has(theme) and any nesting: Nesting {
       background_of(checked.variants, tokens.colors, nesting.path) is some(background)
         and nesting.path.last() is some(at)
         and checked.variants.get(at) is some(innermost)
@@ -166,6 +176,8 @@ pub spec fn can_show_unreadable_text(checked: Design) -> Bool {
   }
 }
 
-pub proof fn failure_is_unreadable_text(checked: Design) {
-  claim if outcome(checked) != 2 { can_show_unreadable_text(checked) == (outcome(checked) == 1) }
+pub proof fn failure_is_unreadable_text(checked: Design, scope: Scope) {
+  claim if not has_error(checked) {
+    can_show_unreadable_text(checked, scope) == (outcome(checked, scope) == 1)
+  }
 }

@@ -34,6 +34,10 @@ spec fn change_only(colors: [Text], before: Themes, after: Themes) -> Bool {
   }
 }
 
+spec fn only_shield_others(changes: [Change], scope: Scope) -> Bool {
+  every change in changes { scope.has(change.theme) or change.is_shield }
+}
+
 // Fails with the first color that no theme in `scope` has.
 pub fn plan(checked: Design, before: Themes, scope: Scope, colors: [Text]) -> Plan {
   proved require assesses(before, checked)
@@ -50,6 +54,11 @@ pub fn plan(checked: Design, before: Themes, scope: Scope, colors: [Text]) -> Pl
   // Text is never mended by lowering a threshold, or by a color that the designer didn't offer.
   claim if succeeds { change_only(colors, before, result.after) }
 
+  // A theme that the designer isn't working on is offered nothing but a shield.
+  claim if succeeds {
+    result.scope == scope and only_shield_others(result.changes, scope)
+  }
+
   for name in colors {
     is_known = checked.themes.any((theme, tokens) => scope.has(theme) and tokens.colors.has(name))
     if not is_known { fail UnknownColor { name } }
@@ -58,6 +67,7 @@ pub fn plan(checked: Design, before: Themes, scope: Scope, colors: [Text]) -> Pl
   var after = before, changes = List<Change>()
   for color in colors {
     invariant are_unharmed(checked, before, after) and change_only(colors, before, after)
+    invariant only_shield_others(changes, scope)
 
     changes.append(mend_color(checked, edit after, scope, color))
   }
@@ -71,10 +81,12 @@ pub fn plan(checked: Design, before: Themes, scope: Scope, colors: [Text]) -> Pl
 fn mend_color(checked: Design, edit themes: Themes, scope: Scope, color: Text) -> List<Change> {
   proved require every _, theme in themes { is_accurate(checked, theme) }
   claim are_unharmed(checked, old themes, themes) and change_only([color], old themes, themes)
+  claim only_shield_others(result, scope)
 
   var declarations = Declarations(checked, themes, color), changes = List<Change>()
   for theme in themes.keys() {
     invariant are_unharmed(checked, old themes, themes) and change_only([color], old themes, themes)
+    invariant only_shield_others(changes, scope)
 
     definition = themes[theme].tokens.colors.get(color) else continue
     current = match checked.parents.get(theme) {

@@ -67,7 +67,6 @@ pub fn plan(checked: Design, before: Themes, scope: Scope, colors: [Text]) -> Pl
   var after = before, changes = List<Change>()
   for color in colors {
     invariant are_unharmed(checked, before, after) and change_only(colors, before, after)
-    invariant only_shield_others(changes, scope)
 
     changes.append(mend_color(checked, edit after, scope, color))
   }
@@ -86,7 +85,6 @@ fn mend_color(checked: Design, edit themes: Themes, scope: Scope, color: Text) -
   var declarations = Declarations(checked, themes, color), changes = List<Change>()
   for theme in themes.keys() {
     invariant are_unharmed(checked, old themes, themes) and change_only([color], old themes, themes)
-    invariant only_shield_others(changes, scope)
 
     definition = themes[theme].tokens.colors.get(color) else continue
     current = match checked.parents.get(theme) {

@@ -59,9 +59,9 @@
 - The totals of `--mend` have commas from 1,000 up, as the report's do.
 - Of several names after `--mend` that no theme has, the first is reported. Spaces aren't trimmed.
 - An empty or repeated name after `--mend` is refused before the file is read.
-- With `--theme`, an `// as before` line for another theme counts as a change. Whether one is needed
-  is decided a color at a time, as without `--theme`, so it stays even if a later color would have
-  undone the harm.
+- With `--theme`, an `// as before` line for another theme counts as a change. A theme only gets one
+  if the changes that it inherits harm it together. It then takes them a color at a time, and is
+  shielded from each that does harm. Shields never affect which changes the chosen theme gets.
 - With `--theme`, text that already fails in a theme that extends it may get better or worse, unlisted.
 - Whatever follows `--theme` is the name, even if it's empty or starts with a dash.
 - Of several names after `--mend` that the theme after `--theme` lacks, the first is reported.

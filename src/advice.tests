@@ -152,24 +152,40 @@ test "the themes that extend the one being mended are shielded, however far belo
     ]
 }
 
-test "two changes that only harm another theme together get one shield" {
-  expect advice_for(
-    "ink,tint",
+// In `print`, the badge has `ink` on `tint`. The card's text decides which way `tint` is mended.
+fn changes_in_light(colors: Str, tint: Str, card_text: Str, minimum: Int) -> List<Text> {
+  declarations = """
+    component card \{ inside page  background = tint  text sum = {card_text} needs body }
+    component badge \{ inside page  background = badge  text new = mark needs body }
+    color ink = #969696  color tint = {tint}  color badge = #FFF  color mark = #000
+    theme light
+    theme print extends light \{ color badge = tint  color mark = ink  threshold body = {minimum} }
     """
-      component card \{ inside page  background = tint  text sum = #000 needs body }
-      component badge \{ inside page  background = badge  text new = mark needs body }
-      color ink = #969696  color tint = #505050  color badge = #FFF  color mark = #000
-      theme light
-      theme print extends light \{ color badge = tint  color mark = ink  threshold body = 25 }
-      """,
-    :only("light"),
-  ).filter(line => not line.starts_with(" "))
-    == [
-      "theme light: color ink = #818181",
-      "theme light: color tint = #7D7D7D",
-      "theme print: color tint = #505050  // as before",
-      "Changes: 3. Failing texts: 2 before, 0 after.",
-    ]
+  advice_for(colors, declarations, :only("light")).filter(line => line.starts_with("theme"))
+}
+
+test "two changes that only harm another theme together get one shield" {
+  expect changes_in_light("ink,tint", "#505050", "#000", 25) == [
+    "theme light: color ink = #818181",
+    "theme light: color tint = #7D7D7D",
+    "theme print: color tint = #505050  // as before",
+  ]
+}
+
+test "a shield follows the change that it's for" {
+  expect changes_in_light("tint,ink", "#505050", "#000", 40) == [
+    "theme light: color tint = #7D7D7D",
+    "theme print: color tint = #505050  // as before",
+    "theme light: color ink = #818181",
+  ]
+}
+
+// The badge's contrast goes from 100 to 79 with the new `ink`, and then to 99 with the new `tint`.
+test "another theme gets no shield if a later change undoes the harm" {
+  expect changes_in_light("ink", "#323232", "#9B9B9B", 90)
+    == ["theme light: color ink = #818181", "theme print: color ink = #969696  // as before"]
+  expect changes_in_light("ink,tint", "#323232", "#9B9B9B", 90)
+    == ["theme light: color ink = #818181", "theme light: color tint = #1E1E1E"]
 }
 
 test "with one theme to mend, a use in another counts, but not one that it inherits" {
@@ -178,4 +194,14 @@ test "with one theme to mend, a use in another counts, but not one that it inher
   expect advice_for("ink", noon, :only("noon"))[0]
     == "still fails in noon: page / fee: lowest 105.00"
   expect advice_for("ink", "{noon}  {dusk}", :only("noon"))[0] == "theme noon: color ink = #818181"
+}
+
+test "a use that an earlier color gave up doesn't live on in a theme that inherited it" {
+  declarations = """
+    component row \{ inside page  text more = link needs body }
+    theme noon \{ color sun = #969696  color ink = sun  color link = sun }
+    theme heir extends noon
+    """
+  expect advice_for("link,ink", declarations, :only("noon"))
+    .has("still fails in noon: page / fee: lowest 105.00")
 }

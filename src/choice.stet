@@ -4,18 +4,11 @@ import ./assessment { Assessment, TextId, assess, can_fail, is_accurate }
 import ./candidates
 import ./design { Design }
 import ./preview { Preview }
-import ./tokens { differs_only_in }
+import ./tokens { Tokens, differs_only_in }
 
 // `current` is what the theme has or inherits, now that its parent has had its turn. With
 // `must_keep_source`, the file would be refused if the definition stopped naming its source.
-// Without `may_replace`, the theme isn't being mended, and at most gets its old definition back.
-pub data Question {
-  theme: Text,
-  color: Text,
-  current: Paint,
-  must_keep_source: Bool,
-  may_replace: Bool,
-}
+pub data Question { theme: Text, color: Text, current: Paint, must_keep_source: Bool }
 
 pub type Action = leave | restore | replace
 
@@ -34,7 +27,6 @@ pub fn choose(checked: Design, before: Assessment, question: Question) -> Choice
   proved require is_accurate(checked, before)
   claim is_unharmed(checked, before, result.after)
   claim differs_only_in(result.after.tokens, before.tokens, [question.color])
-  claim question.may_replace or result.action is not :replace
 
   name = question.color
   former = Paint { ..before.tokens.colors[name], theme: question.theme }
@@ -46,7 +38,7 @@ pub fn choose(checked: Design, before: Assessment, question: Question) -> Choice
     none => Choice { action: :restore, after: before }
   }
 
-  if best.after.failing.is_empty() or not question.may_replace { return best }
+  if best.after.failing.is_empty() { return best }
   quick = Preview(checked, before, name)
   for paint in candidates.alternatives(before.tokens.colors, former) {
     if best.after.failing.is_empty() { break }
@@ -60,7 +52,12 @@ pub fn choose(checked: Design, before: Assessment, question: Question) -> Choice
 }
 
 // Returns none if the theme would have an error, or a text that was `ok` would fail.
-fn try_definition(checked: Design, before: Assessment, name: Text, paint: Paint) -> Assessment? {
+pub fn try_definition(
+  checked: Design,
+  before: Assessment,
+  name: Text,
+  paint: Paint,
+) -> Assessment? {
   proved require is_accurate(checked, before)
   claim if result is some(after) {
     is_unharmed(checked, before, after) and differs_only_in(after.tokens, before.tokens, [name])
@@ -69,6 +66,16 @@ fn try_definition(checked: Design, before: Assessment, name: Text, paint: Paint)
   if before.tokens.colors[name] == paint { return before }
   var pasted = copy before.tokens
   pasted.colors[name] = paint
+  try_tokens(checked, before, pasted)
+}
+
+// The same, for any number of definitions at once.
+pub fn try_tokens(checked: Design, before: Assessment, pasted: Tokens) -> Assessment? {
+  proved require is_accurate(checked, before)
+  claim if result is some(after) {
+    is_unharmed(checked, before, after) and identical(after.tokens, pasted)
+  }
+
   after = try assess(checked, pasted)
   if before.failing.has_all(after.failing) { after } else { none }
 }

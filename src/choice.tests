@@ -9,8 +9,7 @@ fn chosen(colors: Str, page: Str, inherited: Str = "c", must_keep_source: Bool =
   tokens = checked.themes["light"]
   before = assess(checked, tokens) else panic("it has no error")
   current = tokens.colors[inherited]
-  question = Question { theme: "light", color: "c", current, must_keep_source, may_replace: true }
-  best = choose(checked, before, question)
+  best = choose(checked, before, Question { theme: "light", color: "c", current, must_keep_source })
   "{best.action.name} {aliases.describe([best.after.tokens.colors["c"]])}"
 }
 

@@ -71,21 +71,32 @@ pub fn plan(checked: Design, before: Themes, scope: Scope, colors: [Text]) -> Pl
     changes.append(mend_color(checked, edit after, scope, color))
   }
 
+  for theme in before.keys() {
+    invariant are_unharmed(checked, before, after) and change_only(colors, before, after)
+
+    if not scope.has(theme) {
+      changes.append(inherit_changes(checked, edit after, theme, colors))
+    }
+  }
+
+  // The sort is stable, so each shield follows the change that it's for.
+  changes.sort_by(change => colors.find(change.color) else panic("only these colors change"))
   Plan { scope, changes, before, after }
 }
 
 // A theme only takes on its parent's change when its own turn comes, which is after its parent's.
 // Until then, `themes` has it as it was when this color's turn began. A theme outside `scope` has
-// its turn too, so that it's shielded if what it inherits would harm it.
+// no turn.
 fn mend_color(checked: Design, edit themes: Themes, scope: Scope, color: Text) -> List<Change> {
   proved require every _, theme in themes { is_accurate(checked, theme) }
   claim are_unharmed(checked, old themes, themes) and change_only([color], old themes, themes)
   claim only_shield_others(result, scope)
 
-  var declarations = Declarations(checked, themes, color), changes = List<Change>()
+  var declarations = Declarations(checked, themes, scope, color), changes = List<Change>()
   for theme in themes.keys() {
     invariant are_unharmed(checked, old themes, themes) and change_only([color], old themes, themes)
 
+    if not scope.has(theme) { continue }
     definition = themes[theme].tokens.colors.get(color) else continue
     current = match checked.parents.get(theme) {
       some(parent) if definition.theme != theme => themes[parent].tokens.colors[color]
@@ -93,8 +104,8 @@ fn mend_color(checked: Design, edit themes: Themes, scope: Scope, color: Text) -
     }
 
     must_keep_source = declarations.has_last_use(theme)
-    question = Question { theme, color, current, must_keep_source, may_replace: scope.has(theme) }
-    best = choice.choose(checked, themes[theme], question)
+    best =
+      choice.choose(checked, themes[theme], Question { theme, color, current, must_keep_source })
     if best.action is not :leave {
       change = Change(theme, color, themes[theme], best)
       declarations.sources[theme] = change.paint.source
@@ -105,6 +116,51 @@ fn mend_color(checked: Design, edit themes: Themes, scope: Scope, color: Text) -
   }
 
   changes
+}
+
+// Gives a theme that isn't being mended the changes that its parent has by now. Only if together
+// they'd harm it does it take them one at a time, and get a shield from each that does harm.
+fn inherit_changes(
+  checked: Design,
+  edit themes: Themes,
+  theme: Text,
+  colors: [Text],
+) -> List<Change> {
+  proved require every _, each in themes { is_accurate(checked, each) }
+  claim are_unharmed(checked, old themes, themes) and change_only(colors, old themes, themes)
+  claim every change in result { change.is_shield }
+
+  parent = checked.parents.get(theme) else return []
+  var pasted = copy themes[theme].tokens
+  for color in colors {
+    invariant differs_only_in(pasted, themes[theme].tokens, colors)
+
+    paint = themes[parent].tokens.colors.get(color) else continue
+    if pasted.colors[color].theme != theme { pasted.colors[color] = paint }
+  }
+
+  if pasted.colors == themes[theme].tokens.colors { return [] }
+  if choice.try_tokens(checked, themes[theme], pasted) is some(after) {
+    themes[theme] = after
+    return []
+  }
+
+  var shields = List<Change>()
+  for color in colors {
+    invariant are_unharmed(checked, old themes, themes) and change_only(colors, old themes, themes)
+
+    paint = pasted.colors.get(color) else continue
+    match choice.try_definition(checked, themes[theme], color, paint) {
+      some(after) => themes[theme] = after
+      none => shields.push(Change.shield(theme, color, themes[theme]))
+    }
+  }
+
+  shields
+}
+
+fn Change.shield(theme: Text, color: Text, kept: Assessment) -> Change {
+  Change { theme, color, paint: kept.tokens.colors[color], is_shield: true, mended: [] }
 }
 
 fn Change.new(theme: Text, color: Text, before: Assessment, best: Choice) -> Change {
@@ -125,10 +181,16 @@ fn Change.new(theme: Text, color: Text, before: Assessment, best: Choice) -> Cha
 // the colors that need none of them as a use, because they're common or something else uses them.
 type Declarations { sources: Map<Text, Source>, safe: Set<Text> }
 
-fn Declarations.new(checked: Design, themes: Themes, color: Text) -> Declarations {
+fn Declarations.new(checked: Design, themes: Themes, scope: Scope, color: Text) -> Declarations {
   var pasted = checked, sources = Map<Text, Source>()
   for theme, assessed in themes {
     pasted.themes[theme] = assessed.tokens
+
+    // Outside `scope`, an inherited definition may have been replaced since, so it's no use.
+    if not scope.has(theme) {
+      pasted.themes[theme].colors.retain((_, paint) => paint.theme == theme)
+    }
+
     if assessed.tokens.colors.get(color) is some(paint) and paint.theme == theme {
       sources[theme] = paint.source
     }

@@ -180,8 +180,7 @@ fn does_harm(before: [Verdict], after: [Verdict]) -> Bool {
 }
 
 // Pastes the best candidate, and returns its lines. `start` is the sheet as the color's turn began.
-// A theme that isn't being mended only chooses between no change and the old definition.
-fn Sheet.mend(edit self, start: Sheet, theme: Theme, color: Name, is_mended: Bool) -> Text {
+fn Sheet.mend(edit self, start: Sheet, theme: Theme, color: Name) -> Text {
   former = start.definition(theme, color) else return ""
   before = start.verdicts([theme]) else panic("a turn starts with no error")
   candidates = start.candidates(theme, former)
@@ -190,7 +189,7 @@ fn Sheet.mend(edit self, start: Sheet, theme: Theme, color: Name, is_mended: Boo
     verdicts = @pasted(theme, color, candidate).verdicts([theme]) else continue
     if does_harm(before, verdicts) { continue }
     allowed.push((n, verdicts))
-    if count_failing(verdicts) == 0 or not is_mended { break }
+    if count_failing(verdicts) == 0 { break }
   }
 
   (best, after) = allowed.min_by(((n, verdicts)) => (count_failing(verdicts), n))
@@ -202,6 +201,34 @@ fn Sheet.mend(edit self, start: Sheet, theme: Theme, color: Name, is_mended: Boo
   for at, verdict in before {
     if verdict.is_ok or not after[at].is_ok { continue }
     lines.add("  mends {verdict.text}: lowest {verdict.lowest} -> {after[at].lowest}\n")
+  }
+
+  lines
+}
+
+fn Sheet.harms(self, earlier: Sheet, theme: Theme) -> Bool {
+  after = @verdicts([theme]) else return true
+  does_harm(earlier.sound_verdicts([theme]), after)
+}
+
+// If the changes harm a theme that wasn't mended, this shields it from all of them, and then lets
+// in each that does no harm. It returns the line of each shield that's left.
+fn Sheet.shield(edit self, written: Sheet, theme: Theme, colors: [Name]) -> Map<Name, Text> {
+  var lines = Map<Name, Text>()
+  if not @harms(written, theme) { return lines }
+  changed = colors.filter(color => @definition(theme, color) != written.definition(theme, color))
+  for color in changed {
+    self = @pasted(theme, color, written.definition(theme, color))
+  }
+
+  for color in changed {
+    var open = self
+    former = open.colors.swap_remove((theme, color)) else panic("it was just pasted")
+    if open.harms(self, theme) {
+      lines[color] = "theme {theme.name}: color {color.name} = {former.written()}  // as before\n"
+    } else {
+      self = open
+    }
   }
 
   lines
@@ -257,17 +284,20 @@ fn expect_model_agrees(written: Sheet, only: Theme?, colors: [Name]) {
     return
   }
 
-  var sheet = written, expected = ""
+  var sheet = written, lines = Map.of(colors, color => (color, Text()))
   for color in colors {
     start = sheet
-    for theme in Theme.all {
-      expected.add(sheet.mend(start, theme, color, mended.has(theme)))
-    }
+    for theme in mended { lines[color].add(sheet.mend(start, theme, color)) }
+  }
+
+  for theme in Theme.all.filter(each => not mended.has(each)) {
+    for color, line in sheet.shield(written, theme, colors) { lines[color].add(line) }
   }
 
   // No theme is harmed, whether or not it's one that was mended.
   expect not does_harm(written.sound_verdicts(Theme.all), sheet.sound_verdicts(Theme.all))
 
+  var expected = lines.values().join("")
   changes = expected.count(": color ")
   before = written.sound_verdicts(mended)
   after = sheet.sound_verdicts(mended)

@@ -9,9 +9,10 @@ start_design() {
   echo 'component page { root  background = #FFF }'
 }
 
+# Takes a file, the exit code, the last line, and any theme to work on.
 expect_outcome() {
   code=0
-  "$PROGRAM" "$1" > out || code=$?
+  "$PROGRAM" "$1" ${4:+--theme "$4"} > out || code=$?
   summary=$(tail -n 1 out)
   if [ "$code" != "$2" ] || [ "$summary" != "$3" ]; then
     echo "$1: expected $2 and '$3', but got $code and '$summary'"
@@ -31,6 +32,8 @@ expect_outcome() {
   }'
 } > tangled.tokens
 expect_outcome tangled.tokens 1 'Checked 1,560,961 pairs: 292,544 readable, 1,268,417 failing, 0 errors.'
+echo 'theme lax { threshold body = 1 }' >> tangled.tokens
+expect_outcome tangled.tokens 0 'Checked 1,560,961 pairs: 1,560,961 readable, 0 failing, 0 errors.' lax
 
 # 100,000 layers, each with a color of its own, which slowly darken the page.
 {
@@ -121,3 +124,15 @@ expect_outcome pasted.tokens 1 'Checked 10,001 pairs: 10,000 readable, 1 failing
   echo 'component terms { inside page  text fee = c needs body }'
 } > heirs.tokens
 expect_mending heirs.tokens 'Changes: 1. Failing texts: 10,000 before, 5,000 after.'
+
+# Mending just the first of them leaves the last, which is dark, in need of a shield.
+sed 's/background = #FFF/background = paper/' heirs.tokens > shielded.tokens
+echo 'color paper = #FFF  theme dark extends t4999 { color paper = #111 }' >> shielded.tokens
+code=0
+timeout 30 "$PROGRAM" shielded.tokens --theme light --mend c > out || code=$?
+shields=$(grep 'as before' out || true)
+if [ "$code" != 1 ] || [ "$shields" != 'theme dark: color c = #999999  // as before' ] ||
+  [ "$(tail -n 1 out)" != 'Changes: 2. Failing texts: 2 before, 1 after.' ]; then
+  echo "shielded.tokens: expected 1 and one shield, but got $code and '$(head out)'"
+  exit 1
+fi

@@ -61,6 +61,32 @@ repeated or in no theme gets 2.
 One color in a design of 10,000 pairs takes a few seconds or less. It's slowest where tints nest
 inside themselves, since a fainter tint makes far more backgrounds.
 
+## Working on one theme
+
+`--theme NAME` gives just that theme's section of the report, and totals that count just that theme.
+If it's given twice, the last counts.
+
+    $ tmp/main examples/lender.tokens --theme dark | tail -n 1
+    Checked 8 pairs: 8 readable, 0 failing, 0 errors.
+
+**With `--theme`, 0 means that all text is readable in that theme,** and that no theme has an error.
+Text may still fail in the others, so check the whole design without it. It exits with 1 if some pair
+fails in that theme. A design with an error in any theme gets its usual output and 2, whatever NAME
+is. Otherwise a NAME that isn't exactly a theme's gets 2. Every theme is still checked for errors, so
+it's no faster than the whole report.
+
+With `--mend`, only that theme is mended, starting from what it has or inherits in the file as
+written. The `still fails` lines and the counts of failing texts cover just that theme, and a color
+that it doesn't have gets 2.
+
+    $ tmp/main examples/lender.tokens --theme outdoor --mend danger,text.muted
+    theme outdoor: color text.muted = ink at 75%
+      mends terms / interest-rate: lowest 6.11 -> 7.16
+    Changes: 1. Failing texts: 1 before, 0 after.
+
+The themes that extend it inherit its changes. If that would give one an error, or make a text fail
+that was `ok` there, that theme gets an `// as before` line. Paste those too.
+
 ## A design file
 
 ```
@@ -139,6 +165,11 @@ Proved, for every design:
   judged, and some declared nesting makes some text fail. Otherwise it gets 2. If the report can't
   be written, the code is 3 instead, and a file that can't be read or parsed, or has a misspelled
   override, gets 2. So does a run whose `--mend` names a color that no theme has.
+- **One theme.** With `--theme`, every theme still has to be sound and have all its text judged, but
+  only text that fails in that theme decides between 0 and 1. An unknown theme gets 2, and so does a
+  color after `--mend` that the theme lacks. Mending harms no other theme, and each change for one is
+  marked as a shield. That a shield has the old definition, and is only given where the changes would
+  do harm, is only tested.
 - **Sound themes.** A theme is refused, with at least one error, just when it has a missing or
   circular alias, lacks a threshold that some text needs, or leaves a root see-through.
 - **Misspelled overrides.** The command never succeeds while a theme has a color or threshold that
@@ -173,13 +204,15 @@ Only tested:
 - Working out the formula, which is done in 64-bit floating point, and refusing one that's too deep.
 - That every error is reported, once and at the right line, and that a nesting is a shortest one.
 - The counts and totals, and which pairs `--show` lists.
+- That `--theme` prints just its own theme's section, unchanged, or just its own failing texts.
 - Which candidates `--mend` tries, that it chooses the best, and the texts and values that it lists.
 - Writing out what was found: the report's wording, names, colors, alias chains and rounded values.
 
-Tests compare every line of a report, for each `--show`, with a separate, plain model's. Their
-generated designs have several roots and thresholds, broken themes, formulas with a gap, and states
-that change their texts and places. Generated formulas are compared with plain arithmetic, and
-tried on both sides of the limit on depth. Undeclared names are tried in generated layouts. The
-output of `--mend` is compared with that of a model which pastes each candidate into the file and
-reads the report, for generated colors and overrides in one set of components and themes. The
-scripts in test/ run the built program on very large designs.
+Tests compare every line of a report, for each `--show` and `--theme`, with a separate, plain
+model's. Their generated designs have several roots and thresholds, broken themes, formulas with a
+gap, and states that change their texts and places. Generated formulas are compared with plain
+arithmetic, and tried on both sides of the limit on depth. Undeclared names are tried in generated
+layouts. The output of `--mend` is compared with that of a model which pastes each candidate into
+the file and reads the report, for generated colors and overrides in one set of components and
+themes, with and without `--theme`. The scripts in test/ run the built program on very large
+designs.

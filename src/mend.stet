@@ -66,6 +66,7 @@ pub fn plan(checked: Design, before: Themes, scope: Scope, colors: [Text]) -> Pl
 
   var after = before, changes = List<Change>()
   for color in colors {
+    // No turn does harm, so neither do all of them together.
     invariant are_unharmed(checked, before, after) and change_only(colors, before, after)
 
     changes.append(mend_color(checked, edit after, scope, color))

@@ -73,7 +73,7 @@ If it's given twice, the last counts.
 Text may still fail in the others, so check the whole design without it. It exits with 1 if some pair
 fails in that theme. A design with an error in any theme gets its usual output and 2, whatever NAME
 is. Otherwise a NAME that isn't exactly a theme's gets 2. Every theme is still checked for errors, so
-it's no faster than the whole report.
+a slow theme slows the others' runs too.
 
 With `--mend`, only that theme is mended, starting from what it has or inherits in the file as
 written. The `still fails` lines and the counts of failing texts cover just that theme, and a color
@@ -160,11 +160,11 @@ stopped by a closed pipe.
 src/meaning.stet says what a design means, with no mention of how it's checked.
 
 Proved, for every design:
-- **Exit codes.** A design gets 0 just when every theme is sound, and every text reaches its threshold
-  in every theme, state and declared nesting, however deep. It gets 1 just when all of that can be
-  judged, and some declared nesting makes some text fail. Otherwise it gets 2. If the report can't
-  be written, the code is 3 instead, and a file that can't be read or parsed, or has a misspelled
-  override, gets 2. So does a run whose `--mend` names a color that no theme has.
+- **Exit codes.** Without `--theme`, a design gets 0 just when every theme is sound, and every text
+  reaches its threshold in every theme, state and declared nesting, however deep. It gets 1 just when
+  all of that can be judged, and some declared nesting makes some text fail. Otherwise it gets 2. If
+  the report can't be written, the code is 3 instead, and a file that can't be read or parsed, or has
+  a misspelled override, gets 2. So does a run whose `--mend` names a color that no theme has.
 - **One theme.** With `--theme`, every theme still has to be sound and have all its text judged, but
   only text that fails in that theme decides between 0 and 1. An unknown theme gets 2, and so does a
   color after `--mend` that the theme lacks. Mending harms no other theme, and each change for one is

@@ -155,46 +155,47 @@ component notice {
 ## What's proved, and what's tested
 
 The proofs start from the design as it was read from the file, and take the formula's value as given.
-They cover the runs that finish, so they don't rule out a crash, running out of memory or being
-stopped by a closed pipe.
+They end at what the program finds, so how that's printed is only tested. They cover the runs that
+finish, so they don't rule out a crash, running out of memory or being stopped by a closed pipe.
 src/meaning.stet says what a design means, with no mention of how it's checked.
 
 Proved, for every design:
-- **Exit codes.** Without `--theme`, a design gets 0 just when every theme is sound, and every text
-  reaches its threshold in every theme, state and declared nesting, however deep. It gets 1 just when
-  all of that can be judged, and some declared nesting makes some text fail. Otherwise it gets 2. If
-  the report can't be written, the code is 3 instead, and a file that can't be read or parsed, or has
-  a misspelled override, gets 2. So does a run whose `--mend` names a color that no theme has.
-- **One theme.** With `--theme`, every theme still has to be sound and have all its text judged, but
-  only text that fails in that theme decides between 0 and 1. An unknown theme gets 2, and so does a
-  color after `--mend` that the theme lacks. Mending harms no other theme, and each change for one is
-  marked as a shield. That a shield has the old definition, and is only given where the changes would
-  do harm, is only tested.
-- **Sound themes.** A theme is refused, with at least one error, just when it has a missing or
+- **Themes with errors.** A theme is refused, with at least one error, just when it has a missing or
   circular alias, lacks a threshold that some text needs, or leaves a root see-through.
-- **Misspelled overrides.** The command never succeeds while a theme has a color or threshold that
-  overrides no common one and that nothing uses, and that check refuses no other design. Which one
-  it names, and at what line, is only tested.
+- **Exit codes.** A design gets 2 if a theme is refused, or some text can't be judged. Otherwise it
+  gets 1 if some text fails in some theme, state and declared nesting, however deep, and 0 if none
+  does. If the output can't be written, the code is 3 instead. A file that can't be read or parsed
+  gets 2.
+- **One theme.** With `--theme`, an error in any theme still gets 2, but only that theme's text
+  decides between 0 and 1. An unknown theme gets 2.
+- **Misspelled overrides.** A design gets 2 if a theme has a color or threshold that overrides no
+  common one and that nothing uses. That check refuses no other design. Which one it names, and at
+  what line, is only tested.
 - **Colors and thresholds.** Each background and text has the color that its aliases lead to in the
   theme, and each text is judged by the value that its own threshold has there. Following an alias
   always ends, and gives the chain that the theme's definitions lead along.
 - **Inheritance.** A theme's own colors and thresholds win over those that it inherits, and it keeps
   the rest. A state keeps the background, texts and place that it doesn't change. That each theme and
   state is given the right one to inherit from is only tested.
-- **Verdicts.** The mark that's chosen for a text is `ok` just when no declared nesting makes it fail,
-  and its lowest value is the lowest on any of them. Each pair that's chosen to be listed can occur,
-  and has the right value and verdict. For a text that fails, some failing pair is chosen.
-- **Causes.** The nesting that's found for a background is a declared one, and produces it. The
-  layers that are found have their own surfaces' alias chains, start at an opaque one, and blend
-  step by step into that background. That a pair is shown with its own background's cause is only
-  tested.
+- **Verdicts.** A text is `ok` just when no declared nesting makes it fail, and its lowest value is
+  the lowest on any of them. Each listed pair can occur, and has the right value and verdict. A text
+  that fails has at least one failing pair listed.
+- **Causes.** The nesting that's found for a background is a declared one, and produces it. Its
+  layers start at an opaque one, have the right alias chains, and blend step by step into that
+  background. That a pair is shown with its own background's cause is only tested.
 - **Rounding.** Blending and `at` follow the rounding rule, and a blended channel lies between the two
   it mixes.
-- **Mending.** In the themes that `--mend` ends up with, every theme is sound and every text can be
-  judged, no text fails that was `ok`, and the texts that it finds still failing are just those that
-  fail. No threshold has changed, nor the definition of any color that you didn't name. A design with
-  an error is never mended. That pasting the printed lines gives just those themes, and doesn't get
-  the file refused for an unused color, is only tested.
+- **Mending.** `--mend` never mends a design that has an error. It works on its own copy of the
+  themes, and these rules are proved of that copy:
+  - No theme gets an error, and no text fails that was `ok`.
+  - The texts that it finds still failing are just those that fail.
+  - No threshold changes, nor the definition of any color but those that it was given.
+  - With `--theme`, any change for another theme is marked `// as before`.
+
+**That it's safe to paste what `--mend` prints is only tested.** Nothing proves that your file then
+matches that copy, or that it won't be refused for an unused color. In particular, it's only tested
+that the themes which inherit a change get the `// as before` lines that they need, with their old
+definitions.
 
 Checked on every run, and tested: that a root leads to every component and state, so that no text
 passes for want of a background.
@@ -205,6 +206,8 @@ Only tested:
 - That every error is reported, once and at the right line, and that a nesting is a shortest one.
 - The counts and totals, and which pairs `--show` lists.
 - That `--theme` prints just its own theme's section, unchanged, or just its own failing texts.
+- That `--mend` is given just the colors that you name, and so exits with 2 for an unknown one.
+- That with `--theme`, another theme gets an `// as before` line only if it would be harmed.
 - Which candidates `--mend` tries, that it chooses the best, and the texts and values that it lists.
 - Writing out what was found: the report's wording, names, colors, alias chains and rounded values.
 

@@ -226,6 +226,67 @@ test "an overlong formula is refused once, at its own line" with scenarios {
 }
 
 // Changes one byte of a valid design, or cuts the design off there.
+const brightness = "formula brightness(c: color) = 299 * c.red + 587 * c.green + 114 * c.blue"
+
+const division_advice = "`//` starts a comment, and `/` divides. "
+  + "A comment that starts with a digit can go on a line of its own"
+
+test "it exits with 2 if a formula has `// 1000` for `/ 1000`" with scenarios {
+  source = """
+    {brightness}
+    formula contrast(text: color, background: color) =
+      abs(brightness(text) - brightness(background)) // 1000
+    threshold body = 125
+    theme light
+    component screen \{ root  background = #FFF  text rate = #FEFEFE needs body }
+    """
+  expect_refused(source, "line 3: {division_advice}")
+}
+
+test "--mend exits with 2 if `//4` is in the middle of a formula" with scenarios {
+  source = """
+    threshold body = 125
+    formula level(c: color) = (c.red + 2 * c.green) //4 - 1
+      + c.blue / 4
+    formula contrast(text: color, background: color) = abs(level(text) - level(background))
+    color ink = #000
+    theme light
+    component screen \{ root  background = #FFF  text rate = ink needs body }
+    """
+  with_file(source, () => {
+    expect run_command("in --mend ink")
+      == CommandResult { exit_code: 2, stderr: "readable: in: line 2: {division_advice}\n" }
+  })
+}
+
+test "other comments with digits are allowed, in and around formulas" with scenarios {
+  source = """
+    {brightness}  // BT.601, not // 709
+    // 1000 is the sum of the weights.
+    formula contrast(text: color, background: color) =
+      // 0 to 255
+      abs(brightness(text) - brightness(background)) / 1000  //
+    threshold body = 125  // 125 of 255
+    formula half(v) = v / 2  color ink = #FEFEFE  // 1 short of white
+    theme light
+    component screen \{ root  background = #FFF  text rate = ink needs body }
+    """
+  stdout = """
+    theme light
+      FAIL   screen / rate (line 9): lowest 1.00, needs 125 (body), readable on 0 of 1 background
+             text: ink -> #FEFEFE
+             #FEFEFE on #FFFFFF fails at 1.00
+               nesting: screen
+               #FFFFFF at screen: #FFFFFF
+
+    Checked 1 pair: 0 readable, 1 failing, 0 errors.
+
+    """
+  with_file(source, () => {
+    expect run_command("in") == CommandResult { exit_code: 1, stdout }
+  })
+}
+
 test "a damaged design doesn't hang or crash the program" (position: u16, new_byte: u8?) {
   var input = copy lender
   index = Int(position) % input.size

@@ -253,3 +253,57 @@ test "an undeclared name is reported on its own line, however the file is laid o
     expect (name, mistake.cut(':').0) == (name, "{line}")
   }
 }
+
+// A valid design, a declaration at a time.
+const declarations: List<Text> = [
+  `formula level ( c : color , n ) = if c . red <= n then - 1 else ( c . green + 2 ) ^ 2 / n`,
+  `formula contrast ( t : color , b : color ) = abs ( level ( t , 1 ) - 2 * level ( b , 1 ) )`,
+  `color formula = #000 at 50 %`,
+  `formula half ( v ) = v / 2`,
+  `theme light { threshold body = 1 }`,
+  `component screen { root text a = formula needs body }`,
+  `formula same ( v ) = v`,
+]
+
+table Comment | text: Str       | starts_with_digit: Bool {
+  tight       | "//4 - 1"       | true
+  spaced      | " // 1000"      | true
+  tabbed      | "\t// \t0 to 9" | true
+  empty       | " // "          | false
+  word        | " // scale"     | false
+  second      | " // not // 9"  | false
+  third_slash | " /// 9"        | false
+  fraction    | " // .5"        | false
+}
+
+test "a comment is refused just if it starts with a digit, right after part of a formula" {
+  comment = each(Comment.all)
+  line_end = each("\n", "\r\n", "\r")
+  is_on_own_line = each(false, true)
+  space = each(" ", line_end)
+  words = declarations.flat_map(text => {
+    text.words().map(word => (word, text.starts_with("formula")))
+  })
+
+  for at, (_, is_in_formula) in words {
+    above = words[..at + 1].map(word => word.0).join(space)
+    below = words[at + 1..].map(word => word.0).join(space)
+    start = above + (if is_on_own_line { line_end } else { "" }) + comment.text
+    if not (is_in_formula and comment.starts_with_digit) or is_on_own_line {
+      expect mistake_in(start + line_end + below) == "no mistake"
+      continue
+    }
+
+    // It's blamed even if it hides the rest of the formula, or of the file.
+    refusal = "{above.count(line_end) + 1}: `//` starts a comment"
+    for rest in [line_end + below, "{line_end}theme dark", ""] {
+      expect mistake_in(start + rest).cut(',').0 == refusal
+    }
+  }
+}
+
+test "of a mistaken comment and another mistake, the one on the earlier line is reported" {
+  expect mistake_in("formula f(x) = y\n + x // 2") == "1: there is no parameter named `y`"
+  expect mistake_in("formula contrast(\nx) // 2\n = 1").starts_with("1: `contrast` has to take")
+  expect mistake_in("formula f(x) = x // 2\n + y // 3").starts_with("1: `//` starts a comment")
+}

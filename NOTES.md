@@ -42,6 +42,8 @@
   design with no theme, and a design with no text.
 - A line, and so a comment, ends at LF, CR LF or a lone CR. A comment with any other kind of line
   break, such as U+2028, is an error, since editors differ on where that comment ends.
+- A refused comment such as `// 2` is reported in place of any mistake that it causes by hiding part
+  of the formula. A mistake that's found before reading past it comes first.
 - Two things of one kind can't have the same name in one block.
 - Nestings that give a component's state the same background count as one pair, which is shown with
   one of the shortest. Its layers are listed from the innermost opaque one in.

@@ -149,6 +149,10 @@ component notice {
   the formula of WCAG 2. Formulas are worked out in floating point, so each step is rounded to about
   16 digits. That can tip a pair that's exactly at its threshold, so keep to whole numbers and
   divide last where you can.
+- **Comments** run from `//` to the end of the line. Since `// 1000` is an easy slip for `/ 1000`, a
+  comment is bad syntax if it starts with a digit, after any spaces or tabs, and the last thing
+  before it on its line is part of a formula's declaration. Put such a comment on a line of its own.
+  That only catches a digit: `// scale`, `// (1000)` and `// .5` are still comments.
 - **Blending** makes each channel `(top × alpha + behind × (255 − alpha)) / 255`, layer by layer
   from the root in. That, and the alpha after each `at`, go to the nearest whole value, a half up.
 
@@ -201,7 +205,7 @@ Checked on every run, and tested: that a root leads to every component and state
 passes for want of a background.
 
 Only tested:
-- Reading the command line, and reading the file's text as declarations.
+- Reading the command line, reading the file's text as declarations, and which comments are refused.
 - Working out the formula, which is done in 64-bit floating point, and refusing one that's too deep.
 - That every error is reported, once and at the right line, and that a nesting is a shortest one.
 - The counts and totals, and which pairs `--show` lists.

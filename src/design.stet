@@ -36,8 +36,9 @@ pub fn parse(text: Str) -> Design {
   var formulas = Formulas(), common = Tokens {}, themes = Map<Text, Theme>()
   var component_names = Set<Text>(), variants = List<Variant>()
   while input.peek() is not none {
+    start = input.offset()
     if input.eat_keyword("formula") {
-      formulas.read(edit input)
+      read_formula(edit input, start, edit formulas)
     } else if input.eat_keyword("theme") {
       read_theme(edit input, edit themes)
     } else if input.eat_keyword("component") {
@@ -83,6 +84,17 @@ fn check_overrides(parsed: Design, themes: Map<Text, Theme>) {
       fail Mistake { line, message: "{stray} overrides no common one, and nothing uses it" }
     }
   }
+}
+
+// `start` is the offset of the word `formula`, which has been read.
+fn read_formula(edit input: Reader, start: Size, edit formulas: Formulas) {
+  formulas.read(edit input) catch mistake {
+    // A comment may be the cause, as when it hides the parenthesis in `(x // 2)`.
+    input.refuse_dividing_comments(start)
+    fail mistake
+  }
+
+  input.refuse_dividing_comments(start)
 }
 
 fn read_component(edit input: Reader, edit names: Set<Text>) -> List<Variant> {

@@ -288,7 +288,10 @@ test "a comment is refused just if it starts with a digit, right after part of a
   for at, (_, is_in_formula) in words {
     above = words[..at + 1].map(word => word.0).join(space)
     below = words[at + 1..].map(word => word.0).join(space)
-    start = above + (if is_on_own_line { line_end } else { "" }) + comment.text
+
+    // A `/` that touched the comment would become part of it.
+    gap = if is_on_own_line { line_end } else if above.ends_with("/") { " " } else { "" }
+    start = above + gap + comment.text
     if not (is_in_formula and comment.starts_with_digit) or is_on_own_line {
       expect mistake_in(start + line_end + below) == "no mistake"
       continue
@@ -302,7 +305,7 @@ test "a comment is refused just if it starts with a digit, right after part of a
   }
 }
 
-test "of a mistaken comment and another mistake, the one on the earlier line is reported" {
+test "of a mistaken comment and another mistake, the one that's read first is reported" {
   expect mistake_in("formula f(x) = y\n + x // 2") == "1: there is no parameter named `y`"
   expect mistake_in("formula contrast(\nx) // 2\n = 1").starts_with("1: `contrast` has to take")
   expect mistake_in("formula f(x) = x // 2\n + y // 3").starts_with("1: `//` starts a comment")

@@ -24,6 +24,8 @@ const number_chars = ascii_set("0123456789.")
 
 const comment_mark = "//"
 
+const spaces_and_tabs = ascii_set(" \t")
+
 // Returns a file's text with LF at the end of each line, so that a comment hides just what the
 // designer sees on its line. It fails if that would depend on the designer's editor.
 pub fn with_plain_line_ends(text: Str) -> Text {
@@ -62,6 +64,27 @@ pub fn Reader.peek(edit self) -> u8? { @scanner.skip_to_token() }
 pub fn Reader.line(edit self) -> Int {
   _ = @peek()
   @lines.line_at(@scanner.offset())
+}
+
+// Returns where in the text the next thing starts.
+pub fn Reader.offset(edit self) -> Size {
+  _ = @peek()
+  @scanner.offset()
+}
+
+// Fails if a comment that has been skipped since `start` could be meant to divide, as in `x // 2`.
+// That's one that starts with a digit, and isn't on a line of its own.
+pub fn Reader.refuse_dividing_comments(self, start: Size) {
+  for index, line in @scanner.text_since(start).lines() {
+    (code, some(comment)) = line.cut_text(comment_mark) else continue
+    if not code.is_blank() and comment.trim_start_chars(spaces_and_tabs).get(0) is some('0'..='9') {
+      fail Mistake {
+        line: @lines.line_at(start) + index,
+        message: "`//` starts a comment, and `/` divides. "
+          + "A comment that starts with a digit can go on a line of its own",
+      }
+    }
+  }
 }
 
 pub fn Reader.eat(edit self, symbol: Str) -> Bool { @scanner.eat_token(symbol) }

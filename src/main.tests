@@ -625,3 +625,76 @@ test "--mend exits with 0 if nothing failed in the theme that's named" with scen
       == CommandResult { stdout: "Changes: 0. Failing texts: 0 before, 0 after.\n" }
   })
 }
+
+test "--mend says that it makes failing text worse" with scenarios {
+  source = """
+    {wcag}
+    threshold body = 4.5  threshold strict = 7  color paper = #FFF  theme light
+    component screen \{
+      root  background = paper
+      text rate = #5A5A5A needs strict  text hint = #EEE needs body
+    }
+    """
+  lines = [
+    "theme light: color paper = #6B6B6B",
+    "  mends screen / hint: lowest 1.16 -> 4.59",
+    "still fails in light: screen / rate: lowest 1.29",
+    "worse in light: screen / rate: lowest 6.89 -> 1.29",
+    "Changes: 1. Failing texts: 2 before, 1 after.",
+  ]
+  expect_advice(source, "paper", lines)
+}
+
+test "--theme lists the failing text that gets worse in other themes" with scenarios {
+  source = """
+    {wcag}
+    threshold body = 4.5  color paper = #FFF  color ink = #999
+    theme light
+    theme dark extends light \{ color paper = #333 }
+    theme night extends dark
+    theme dusk extends light \{ color paper = #222 }
+    theme black extends light \{ color paper = #000 }
+    theme outdoor extends light \{ threshold body = 7 }
+    component screen \{ root  background = paper  text rate = ink needs body }
+    """
+  lines = [
+    "theme light: color ink = #767676",
+    "  mends screen / rate: lowest 2.84 -> 4.54",
+    "theme dusk: color ink = #999999  // as before",
+    "worse in dark: screen / rate: lowest 4.43 -> 2.78",
+    "worse in night: screen / rate: lowest 4.43 -> 2.78",
+    "Changes: 2. Failing texts: 1 before, 0 after.",
+  ]
+  expect_advice(source, "ink --theme light", lines)
+}
+
+test "text that gets worse is compared with the file as written, in each theme" with scenarios {
+  source = """
+    {green_difference}
+    threshold large = 60  color paper = #FFFFFF  color ink = #909090
+    theme light
+    theme print extends light
+    component screen \{
+      root
+      background = paper
+      text total = #000000 needs body
+      text rate = ink needs body
+      text fee = #969696 needs body
+      text hint = #FAFAFA needs large
+      text note = #F0F0F0 needs large
+    }
+    """
+  lines = [
+    "theme light: color paper = #B2B2B2",
+    "  mends screen / hint: lowest 5.00 -> 72.00",
+    "  mends screen / note: lowest 15.00 -> 62.00",
+    "theme light: color ink = #353535",
+    "  mends screen / rate: lowest 34.00 -> 125.00",
+    "still fails in light: screen / fee: lowest 28.00",
+    "still fails in print: screen / fee: lowest 28.00",
+    "worse in light: screen / fee: lowest 105.00 -> 28.00",
+    "worse in print: screen / fee: lowest 105.00 -> 28.00",
+    "Changes: 2. Failing texts: 8 before, 2 after.",
+  ]
+  expect_advice(source, "paper,ink", lines)
+}

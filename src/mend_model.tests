@@ -179,6 +179,19 @@ fn does_harm(before: [Verdict], after: [Verdict]) -> Bool {
   false
 }
 
+fn Verdict.printed_value(self) -> F64 { @lowest.to_float() else panic("it's a number") }
+
+fn worse_lines(before: [Verdict], after: [Verdict]) -> Text {
+  var lines = ""
+  for at, verdict in after {
+    if verdict.is_ok or verdict.printed_value() >= before[at].printed_value() { continue }
+    values = "{before[at].lowest} -> {verdict.lowest}"
+    lines.add("worse in {verdict.theme}: {verdict.text}: lowest {values}\n")
+  }
+
+  lines
+}
+
 // Pastes the best candidate, and returns its lines. `start` is the sheet as the color's turn began.
 fn Sheet.mend(edit self, start: Sheet, theme: Theme, color: Name) -> Text {
   former = start.definition(theme, color) else return ""
@@ -295,7 +308,9 @@ fn expect_model_agrees(written: Sheet, only: Theme?, colors: [Name]) {
   }
 
   // No theme is harmed, whether or not it's one that was mended.
-  expect not does_harm(written.sound_verdicts(Theme.all), sheet.sound_verdicts(Theme.all))
+  all_before = written.sound_verdicts(Theme.all)
+  all_after = sheet.sound_verdicts(Theme.all)
+  expect not does_harm(all_before, all_after)
 
   var expected = lines.values().join("")
   changes = expected.count(": color ")
@@ -305,6 +320,7 @@ fn expect_model_agrees(written: Sheet, only: Theme?, colors: [Name]) {
     expected.add("still fails in {verdict.theme}: {verdict.text}: lowest {verdict.lowest}\n")
   }
 
+  expected.add(worse_lines(all_before, all_after))
   expected.add("Changes: {changes}. ")
   expected.add("Failing texts: {count_failing(before)} before, {count_failing(after)} after.\n")
   expect advice_for(written.source(), only, colors) == expected

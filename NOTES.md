@@ -1,10 +1,7 @@
 # Notes
 
 ## Open questions
-- With `--theme`, `--mend` mends "only that theme", but the themes that extend it inherit its changes.
-  Where that would give one an error or make its `ok` text fail, rule 8 wins, and that theme gets an
-  `// as before` line. Is that wanted? The other way to keep rule 8 is to pass over such a candidate,
-  which prints nothing for other themes but can leave the chosen one unmended.
+None.
 
 ## Rules that must always hold
 1. Text is never called readable if some nesting that we declared makes it fall below its threshold.
@@ -19,6 +16,8 @@
    was `ok` still is, and just the texts listed as still failing fail. With `--theme`, that list
    covers just that theme, and the rest holds in every theme.
 9. A theme's section of the report is the same with `--theme` as without it.
+10. If pasting the advice leaves text failing at a lower printed value, in any theme, `--mend` says
+    so. It says that of no other text.
 
 ## Other rules
 - Every depth that the declarations allow is checked.
@@ -64,6 +63,5 @@
 - With `--theme`, an `// as before` line for another theme counts as a change. A theme only gets one
   if the changes that it inherits harm it together. It then takes them a color at a time, and is
   shielded from each that does harm. Shields never affect which changes the chosen theme gets.
-- With `--theme`, text that already fails in a theme that extends it may get better or worse, unlisted.
 - Whatever follows `--theme` is the name, even if it's empty or starts with a dash.
 - Of several names after `--mend` that the theme after `--theme` lacks, the first is reported.

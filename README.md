@@ -41,6 +41,13 @@ Paste them all. The design then has no error, every text that was `ok` still is,
 listed as `still fails` fail. A line that ends in `// as before` shields a theme from its parent's
 change.
 
+**Text that already fails can get worse,** so look for lines like this one before you paste:
+
+    worse in dark: screen / rate: lowest 4.43 -> 2.78
+
+They come after the `still fails` lines. A text gets one if, with every change pasted, it fails at a
+lower printed value than in the file as written. They cover every theme, even with `--theme`.
+
 **It tries only these candidates, one color at a time,** so a text that still fails may yet be mended
 by another value, or by two colors changing together. It takes the colors as you give them, and for
 each, the themes in the file's order. For a color that was `SOURCE at P%`, it tries in turn:
@@ -85,7 +92,8 @@ that it doesn't have gets 2.
     Changes: 1. Failing texts: 1 before, 0 after.
 
 The themes that extend it inherit its changes. If that would give one an error, or make a text fail
-that was `ok` there, that theme gets an `// as before` line. Paste those too.
+that was `ok` there, that theme gets an `// as before` line. Paste those too. If it only lowers text
+that already fails there, that text gets a `worse` line.
 
 ## A design file
 

@@ -1,7 +1,7 @@
 // Writes what `--mend` prints in place of the report.
 import io
 import ./aliases
-import ./assessment { TextId }
+import ./assessment { Assessment, TextId }
 import ./components { Variant }
 import ./mend { Change, Plan, Themes }
 import ./report { rounded_down }
@@ -11,7 +11,7 @@ pub fn write(plan: Plan, variants: [Variant], add: fn([u8]) fails io.Error) {
   for change in plan.changes {
     add(declaration(change))
     for mended in change.mended {
-      values = "{rounded_down(mended.before)} -> {rounded_down(mended.after)}"
+      values = from_to(mended.before, mended.after)
       add("  mends {title(variants, mended.text)}: lowest {values}\n")
     }
   }
@@ -24,10 +24,30 @@ pub fn write(plan: Plan, variants: [Variant], add: fn([u8]) fails io.Error) {
     }
   }
 
+  // This covers the themes outside the scope too, since they may inherit a change.
+  for theme, after in plan.after {
+    before = plan.before[theme]
+    for text in worsened(before, after) {
+      values = from_to(before.lowest[text], after.lowest[text])
+      add("worse in {theme}: {title(variants, text)}: lowest {values}\n")
+    }
+  }
+
   add("Changes: {plan.changes.size.with_commas()}. ")
   add("Failing texts: {count_failing(plan.before, plan.scope)} before, ")
   add("{count_failing(plan.after, plan.scope)} after.\n")
 }
+
+// Returns the texts that end up failing at a lower printed value, in the report's order.
+fn worsened(before: Assessment, after: Assessment) -> Set<TextId> {
+  after.failing.filter(text => prints_lower(after.lowest[text], before.lowest[text]))
+}
+
+fn prints_lower(after: F64, before: F64) -> Bool {
+  after < before and rounded_down(after) != rounded_down(before)
+}
+
+fn from_to(before: F64, after: F64) -> Text { "{rounded_down(before)} -> {rounded_down(after)}" }
 
 fn declaration(change: Change) -> Text {
   remark = if change.is_shield { "  // as before" } else { "" }

@@ -205,3 +205,21 @@ test "a use that an earlier color gave up doesn't live on in a theme that inheri
   expect advice_for("link,ink", declarations, :only("noon"))
     .has("still fails in noon: page / fee: lowest 105.00")
 }
+
+test "text isn't listed as worse if it's still ok, or if a later color makes up for it" {
+  declarations = """
+    color ink = #FAFAFA  color pale = #969696  threshold low = 100  threshold high = 255  theme light
+    component row \{ inside page  text sum = #000 needs low  text tip = pale needs high }
+    component note \{ inside page  text more = pale needs body }
+    """
+  expect advice_for("paper", declarations).filter(line => line.starts_with("worse")) == [
+    "worse in light: row / tip: lowest 105.00 -> 25.00",
+    "worse in light: note / more: lowest 105.00 -> 25.00",
+  ]
+  expect not advice_for("paper,pale", declarations).any(line => line.starts_with("worse"))
+}
+
+test "a value is only worse if it's lower and prints differently" {
+  expect prints_lower(4.499, 4.5) and prints_lower(9.5, 10.0) and prints_lower(-0.001, 0.0)
+  expect not prints_lower(each(4.491, 4.499, 4.6), 4.499)
+}

@@ -80,3 +80,18 @@ theme dark: color glass = #2676CD at 90%
   mends terms / rate: lowest 3.23 -> 4.60
 Changes: 1. Failing texts: 1 before, 0 after.
 END
+
+# Every kind of color is quick to mend, whether the text is light or dark, and whether or not the
+# tints show behind it. The note can't be mended, so every candidate has to be considered.
+for fill in paper '#0000'; do
+  for ink in '#FFF' '#444' '#000 at 40%'; do
+    file="$ink on $fill.tokens"
+    {
+      start_design glass
+      echo "color blue = #2E90FA  color glass = blue at 90%  color ink = $ink
+        component terms { inside card:default  background = $fill  text rate = ink needs body }
+        component note { inside screen  text hint = paper needs body }"
+    } > "$file"
+    for color in ink paper blue glass; do expect_quick "$file" --mend "$color"; done
+  done
+done

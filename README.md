@@ -65,8 +65,14 @@ The exit code is that of the file as written, so it's 1 even if everything could
 with an error gets its usual output, and otherwise `--show` has no effect. A name that's empty,
 repeated or in no theme gets 2.
 
-One color in a design of 10,000 pairs takes a few seconds or less. It's slowest where tints nest
-inside themselves, since a fainter tint makes far more backgrounds.
+Mending one color in a design of 10,000 pairs usually takes a few seconds or less. Each theme that
+needs mending is checked in full once more, and again for each candidate that looks best until it's
+checked. So these designs can take far longer, however few pairs they have:
+- **Those whose plain report is slow.** Tints that nest inside themselves or one another are costly
+  even where no text sits on them. Mending takes several times as long as finding their backgrounds.
+- **Those where the color is one of several such tints, and a fainter one mends some text, or nearly
+  does.** A fainter tint makes far more backgrounds, and each of them is checked. With three tints
+  that nest freely, that took 3 seconds for a theme, and with five, 28.
 
 ## Working on one theme
 

@@ -33,22 +33,18 @@ pub fn choose(checked: Design, before: Assessment, question: Question) -> Choice
 
   // The old definition gives the old verdicts, so it's never ruled out, and nothing else that's
   // allowed leaves more failing texts.
-  var best = match try_definition(checked, before, name, question.current) {
+  best = match try_definition(checked, before, name, question.current) {
     some(after) => Choice { action: :leave, after }
     none => Choice { action: :restore, after: before }
   }
 
   if best.after.failing.is_empty() { return best }
-  quick = Preview(checked, before, name)
-  for paint in candidates.alternatives(before.tokens.colors, former) {
-    if best.after.failing.is_empty() { break }
-    if question.must_keep_source and paint.source != former.source { continue }
-    if not quick.may_help(paint, best.after.failing) { continue }
-    after = try_definition(checked, before, name, paint) else continue
-    if after.failing.size < best.after.failing.size { best = Choice { action: :replace, after } }
-  }
-
-  best
+  paints = candidates.alternatives(before.tokens.colors, former)
+    .filter(paint => not question.must_keep_source or paint.source == former.source)
+  var quick = Preview(checked, before, name)
+  paint = quick.best(paints, best.after.failing) else return best
+  after = try_definition(checked, before, name, paint) else panic("the preview found no harm in it")
+  Choice { action: :replace, after }
 }
 
 // Returns none if the theme would have an error, or a text that was `ok` would fail.

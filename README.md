@@ -71,8 +71,8 @@ checked. So these designs can take far longer, however few pairs they have:
 - **Those whose plain report is slow.** Tints that nest inside themselves or one another are costly
   even where no text sits on them. Mending takes several times as long as finding their backgrounds.
 - **Those where the color is one of several such tints, and a fainter one mends some text, or nearly
-  does.** A fainter tint makes far more backgrounds, and each of them is checked. With three tints
-  that nest freely, that took 3 seconds for a theme, and with five, 28.
+  does.** That candidate takes at least as long as the report would with it pasted. With three
+  tints that nest freely, going from 90% to 1% turned 549 pairs into 572,871.
 
 ## Working on one theme
 

@@ -113,6 +113,10 @@ fn fade_along(links: [Paint], literal: Rgba) -> Rgba {
   faded
 }
 
+pub fn Chain.goes_through(self, name: Str) -> Bool {
+  @links.any(link => link.source is :alias(target) and target == name)
+}
+
 // Returns the color that a chain would have if a name, which needn't be on it, had another value.
 pub fn Chain.color_with(self, name: Str, value: Rgba) -> Rgba {
   at = @links.find_where(link => link.source is :alias(target) and target == name)

@@ -8,13 +8,15 @@ import ./aliases { Paint }
 import ./assessment { Assessment, TextId }
 import ./color { Rgb, Rgba }
 import ./design { Design }
-import ./nesting { Spot }
+import ./nesting { Backgrounds, Spot }
 import ./nesting_tree { NestingTree }
 import ./report { Subject }
 import ./scene { Look, Scene }
 
 // How many of a text's shortest nestings are sampled, beside its worst. This only affects speed.
 const usual_sample_size = 1000
+
+const one_percent_alpha: u8 = 3
 
 // `looks` are those of the theme `before` the color `name` changes. `samples` has the positions in
 // `nestings` that each text is tried on.
@@ -40,6 +42,7 @@ pub fn Preview.new(
   themed = Scene(checked.variants, before.tokens) catch _ { panic("an assessed theme is sound") }
   var preview = Preview { checked, before, name, sample_size, looks: themed.looks }
   if not preview.learn_from(themed) { panic("each text of an assessed theme has a verdict") }
+  if before.tokens.colors[name].opacity < 100 { preview.sample_deepest_stacks(themed) }
   preview
 }
 
@@ -102,7 +105,7 @@ fn Preview.forecast(self, paint: Paint, to_beat: Set<TextId>) -> Set<TextId>? {
 // Returns none if the definition would be a missing or circular alias.
 fn Preview.value_of(self, paint: Paint) -> Rgba? {
   chain = aliases.resolve(@before.tokens.colors, paint) catch _ { return none }
-  if chain.links.any(link => link.source == :alias(@name)) { none } else { chain.color }
+  if chain.goes_through(@name) { none } else { chain.color }
 }
 
 // Returns none if a root would be see-through.
@@ -135,21 +138,43 @@ fn Preview.scene_with(self, paint: Paint) -> Scene {
 // Adds each text's worst nesting in a scene to its sample, and then its shortest ones. Returns
 // false if the formula has no value for some pair.
 fn Preview.learn_from(edit self, themed: Scene) -> Bool {
-  var texts = List<TextId>(), spots = List<Spot>()
+  var picks = List<(TextId, Rgb)>()
   for surface, look in themed.looks {
     shortest = themed.backgrounds.of(surface).first_items(@sample_size)
     for position, ink in look.inks {
       worst = Subject { scene: themed, surface, ink }.worst_pair(@checked.formula) else return false
       for background in [worst.background] + shortest {
-        texts.push(TextId { surface, position })
-        spots.push(Spot { surface, background })
+        picks.push((TextId { surface, position }, background))
       }
     }
   }
 
-  for n, at in @nestings.add(themed.backgrounds, spots) {
-    @samples.get_or_insert(texts[n], Set()).add(at)
+  @sample(themed.backgrounds, picks)
+  true
+}
+
+// A faint tint may only fail text after a hundred layers of itself, and is the costliest to check
+// in full. Such a stack is quick to find if the other tints are taken to be clear.
+fn Preview.sample_deepest_stacks(edit self, themed: Scene) {
+  var surfaces = themed.backgrounds.surfaces
+  for at, look in themed.looks {
+    chain = look.background else continue
+    if chain.color.is_opaque() { continue }
+    surfaces[at].fill.alpha = if chain.goes_through(@name) { one_percent_alpha } else { 0 }
   }
 
-  true
+  stacks = Backgrounds(surfaces)
+  deepest = @samples.map((text, _) => {
+    (text, stacks.of(text.surface).last() else panic("a root leads to every variant"))
+  })
+
+  @sample(stacks, deepest)
+}
+
+// Adds to each text's sample the nesting that gives it that one of `backgrounds`.
+fn Preview.sample(edit self, backgrounds: Backgrounds, picks: [(TextId, Rgb)]) {
+  spots = picks.map(((text, background)) => Spot { surface: text.surface, background })
+  for n, at in @nestings.add(backgrounds, spots) {
+    @samples.get_or_insert(picks[n].0, Set()).add(at)
+  }
 }

@@ -205,8 +205,11 @@ Proved, for every design:
   it mixes.
 - **Mending.** `--mend` never mends a design that has an error. It works on its own copy of the
   themes, and these rules are proved of that copy:
-  - No theme gets an error, and no text fails that was `ok`.
+  - No theme gets an error, and no text fails that was `ok`. Each candidate that's chosen is checked
+    for this on every run, and the program would crash rather than advise one that isn't safe.
   - The texts that it finds still failing are just those that fail.
+  - Each text's lowest value, before and after, is the lowest on any declared nesting. Which texts
+    get a `worse` line from those values is only tested.
   - No threshold changes, nor the definition of any color but those that it was given.
   - With `--theme`, any change for another theme is marked `// as before`.
 
@@ -233,7 +236,8 @@ Tests compare every line of a report, for each `--show` and `--theme`, with a se
 model's. Their generated designs have several roots and thresholds, broken themes, formulas with a
 gap, and states that change their texts and places. Generated formulas are compared with plain
 arithmetic, and tried on both sides of the limit on depth. Undeclared names are tried in generated
-layouts. The output of `--mend` is compared with that of a model which pastes each candidate into
-the file and reads the report, for generated colors and overrides in one set of components and
-themes, with and without `--theme`. The scripts in test/ run the built program on very large
-designs.
+layouts, and comments after every word of a design. The output of `--mend` is compared with that of
+a model which pastes each candidate into the file and reads the report, for generated colors and
+overrides in one set of components and themes, with and without `--theme`. Its quick way of choosing
+is compared with checking every candidate in full, on generated tints that nest inside themselves.
+The scripts in test/ run the built program on very large designs, and time `--mend` on such tints.

@@ -25,10 +25,23 @@ pub spec fn can_fail(checked: Design, tokens: Tokens, text: TextId) -> Bool {
   label_of(checked, text) is some(label) and can_be_unreadable(checked, tokens, text.surface, label)
 }
 
-// Whether the theme has no error, and just the texts in `failing` fail there.
+spec fn has_lowest(
+  checked: Design,
+  tokens: Tokens,
+  lowest: Map<TextId, F64>,
+  text: TextId,
+) -> Bool {
+  if label_of(checked, text) is some(label) {
+    lowest.get(text) is some(value)
+      and meaning.is_lowest_contrast(checked, tokens, text.surface, label, value)
+  }
+}
+
+// Whether the theme has no error, just the texts in `failing` fail there, and `lowest` is true.
 pub spec fn is_accurate(checked: Design, theme: Assessment) -> Bool {
   is_checkable(checked, theme.tokens) and every text: TextId {
     theme.failing.has(text) == can_fail(checked, theme.tokens, text)
+      and has_lowest(checked, theme.tokens, theme.lowest, text)
   }
 }
 
@@ -50,6 +63,10 @@ pub fn assess(checked: Design, tokens: Tokens) -> Assessment? {
       failing.has(text) == (text.surface < surface and can_fail(checked, tokens, text))
     }
 
+    invariant every text: TextId {
+      if text.surface < surface { has_lowest(checked, tokens, lowest, text) }
+    }
+
     spec labels = checked.variants[surface].labels
     for position, ink in look.inks {
       invariant every at in 0..position {
@@ -62,9 +79,16 @@ pub fn assess(checked: Design, tokens: Tokens) -> Assessment? {
             and can_fail(checked, tokens, text))
       }
 
+      invariant every text: TextId {
+        if text.surface < surface or (text.surface == surface and text.position < position) {
+          has_lowest(checked, tokens, lowest, text)
+        }
+      }
+
       subject = Subject { scene: themed, surface, ink }
       proof report.subject_is_label(subject, checked, tokens, labels.value_at(position))
       worst = try subject.worst_pair(checked.formula)
+      proof report.worst_is_lowest(subject, checked, tokens, labels.value_at(position), worst)
       text = TextId { surface, position }
       lowest[text] = worst.contrast
       if not worst.is_readable { failing.add(text) }

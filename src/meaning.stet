@@ -130,6 +130,28 @@ pub spec fn can_be_unreadable(checked: Design, tokens: Tokens, at: Int, label: L
   }
 }
 
+// Whether some declared nesting gives a text this contrast, and none gives it less.
+pub spec fn is_lowest_contrast(
+  checked: Design,
+  tokens: Tokens,
+  at: Int,
+  label: Label,
+  lowest: F64,
+) -> Bool {
+  opaque
+
+  any background: Rgb {
+    can_have(checked.variants, tokens.colors, at, background)
+      and contrast_of(checked, tokens, label, background) is some(contrast)
+      and identical(contrast, lowest)
+  }
+    and every background: Rgb {
+      if can_have(checked.variants, tokens.colors, at, background) {
+        contrast_of(checked, tokens, label, background) is some(contrast) and lowest <= contrast
+      }
+    }
+}
+
 // Whether a theme is sound, and every text in it can be judged.
 pub spec fn is_checkable(checked: Design, tokens: Tokens) -> Bool {
   is_sound(checked.variants, tokens) and every at, variant in checked.variants {

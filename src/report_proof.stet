@@ -48,3 +48,16 @@ pub proof fn subject_is_label(subject: Subject, checked: Design, tokens: Tokens,
       == meaning.can_have(checked.variants, tokens.colors, subject.surface, background)
   }
 }
+
+pub proof fn worst_is_lowest(
+  subject: Subject,
+  checked: Design,
+  tokens: Tokens,
+  label: Label,
+  worst: Pair,
+) {
+  require is_scene_of(subject.scene, checked.variants, tokens)
+  require is_ink_of(subject.ink, label, tokens)
+  require subject.has_pair(checked.formula, worst) and subject.is_lowest(checked.formula, worst)
+  claim meaning.is_lowest_contrast(checked, tokens, subject.surface, label, worst.contrast)
+}

@@ -33,16 +33,16 @@ pub fn choose(checked: Design, before: Assessment, question: Question) -> Choice
 
   // The old definition gives the old verdicts, so it's never ruled out, and nothing else that's
   // allowed leaves more failing texts.
-  best = match try_definition(checked, before, name, question.current) {
+  fallback = match try_definition(checked, before, name, question.current) {
     some(after) => Choice { action: :leave, after }
     none => Choice { action: :restore, after: before }
   }
 
-  if best.after.failing.is_empty() { return best }
+  if fallback.after.failing.is_empty() { return fallback }
   paints = candidates.alternatives(before.tokens.colors, former)
     .filter(paint => not question.must_keep_source or paint.source == former.source)
   var quick = Preview(checked, before, name)
-  paint = quick.best(paints, best.after.failing) else return best
+  paint = quick.best(paints, fallback.after.failing) else return fallback
   after = try_definition(checked, before, name, paint) else panic("the preview found no harm in it")
   Choice { action: :replace, after }
 }

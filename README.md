@@ -69,7 +69,8 @@ Mending one color in a design of 10,000 pairs usually takes a few seconds or les
 needs mending is checked in full once more, and again for each candidate that looks best until it's
 checked. So these designs can take far longer, however few pairs they have:
 - **Those whose plain report is slow.** Tints that nest inside themselves or one another are costly
-  even where no text sits on them. Mending takes several times as long as finding their backgrounds.
+  even where no text sits on them. Mending takes several times as long as the report, or dozens of
+  times if each candidate fails on just a few of the backgrounds, as with a very low threshold.
 - **Those where the color is one of several such tints, and a fainter one mends some text, or nearly
   does.** That candidate takes at least as long as the report would with it pasted. With three
   tints that nest freely, going from 90% to 1% turned 549 pairs into 572,871.

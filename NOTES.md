@@ -20,48 +20,48 @@ None.
     so. It says that of no other text.
 
 ## Other rules
-- Every depth that the declarations allow is checked.
-- A component is in one state at a time. A combination has to be declared as a state of its own.
-- A root is opaque in every theme and state.
-- The states of nested components are linked only where an `inside` says so.
-- Halves round up, after each layer.
-- A negative threshold is bad syntax.
-- Formulas are worked out in floating point.
-- A broken alias is an error even in a color that nothing uses. So is a missing threshold that some
-  text needs. A theme with such an error has none of its text judged, but the other themes do.
-- A see-through root is only reported once its theme has no broken alias or missing threshold.
-- A mistake that several colors depend on is reported once for each theme, where it was made.
-- Errors in a theme are part of the report, on standard output. A mistake that's independent of the
-  theme, such as bad syntax, goes to standard error, and the first one stops the run.
-- A theme's token that overrides no common one and that nothing uses is such a mistake. The first in
-  the file is reported, at the line where its declaration starts, and only if there's no other such
-  mistake. Any alias is a use, even one of itself, or one that's overridden or unused.
-- An undeclared name after `inside` or `extends` is reported at the line where that name is written.
-- These are errors, since text would go unchecked: a component or a state that no root leads to, a
-  design with no theme, and a design with no text.
+
+### Reading a design
 - A line, and so a comment, ends at LF, CR LF or a lone CR. A comment with any other kind of line
   break, such as U+2028, is an error, since editors differ on where that comment ends.
-- A refused comment such as `// 2` is reported in place of any mistake that it causes by hiding part
-  of the formula. A mistake that's found before reading past it comes first.
 - Two things of one kind can't have the same name in one block.
-- Nestings that give a component's state the same background count as one pair, which is shown with
-  one of the shortest. Its layers are listed from the innermost opaque one in.
 - Opacity belongs to a color. There is no way to fade a component together with its contents.
-- Contrast is compared with no rounding or tolerance, and is printed rounded down to two places.
+- These are errors, since text would go unchecked: a component or a state that no root leads to, a
+  design with no theme, and a design with no text.
 - It's an error to name the first parameter of `contrast` `background`, or the second `text`.
-- If any step of the formula has no finite value for some pair, that text is an error, with no verdict.
 - A formula may nest 500 levels deep, counting each operator in a row, each call and the levels of
   what it calls. The first that goes over is refused at its own line, even if no pair would reach
   that part, or nothing calls it.
-- For `--mend`, a name's final digits are all those at its end, read as a whole number of any length.
+- Any alias is a use of a theme's color, even one of itself, or one that's overridden or unused.
+
+### Which mistake is reported, and where
+- A mistake that's independent of the theme, such as bad syntax, goes to standard error, and the
+  first one stops the run. An undeclared name after `inside` or `extends` is reported at the line
+  where that name is written.
+- A refused comment such as `// 2` is reported in place of any mistake that it causes by hiding part
+  of the formula. A mistake that's found before reading past it comes first.
+- A misspelled override is only reported if there's no other mistake that stops the run. It's the
+  first in the file, at the line where its declaration starts.
+- A theme's errors are part of the report, on standard output. Each is reported once for that theme,
+  where it was made, even if several colors depend on it or nothing uses the color. A see-through
+  root is only reported once its theme has no broken alias or missing threshold. A theme with any of
+  those three has none of its text judged, but the other themes do.
+
+### The report
+- Nestings that give a component's state the same background count as one pair, which is shown with
+  one of the shortest. Its layers are listed from the innermost opaque one in.
+- Contrast is compared with no rounding or tolerance, and is printed rounded down to two places.
+- If any step of the formula has no finite value for some pair, that text is an error, with no verdict.
+- Totals have commas from 1,000 up, in the report and after `--mend`.
+
+### `--mend` and `--theme`
+- An empty or repeated name after `--mend` is refused before the file is read. Of several names that
+  no theme has, or that the theme after `--theme` lacks, the first is reported. Spaces aren't trimmed.
+- Whatever follows `--theme` is the name, even if it's empty or starts with a dash.
+- A color's final digits are all those at the end of its name, read as a whole number of any length.
   So `red-050` and `red-50` are candidates for each other, and `red-` isn't one for either.
 - A text that's mended just by what its theme inherits is under no change, but the totals count it,
   unless `--theme` names another theme.
-- The totals of `--mend` have commas from 1,000 up, as the report's do.
-- Of several names after `--mend` that no theme has, the first is reported. Spaces aren't trimmed.
-- An empty or repeated name after `--mend` is refused before the file is read.
 - With `--theme`, an `// as before` line for another theme counts as a change. A theme only gets one
   if the changes that it inherits harm it together. It then takes them a color at a time, and is
   shielded from each that does harm. Shields never affect which changes the chosen theme gets.
-- Whatever follows `--theme` is the name, even if it's empty or starts with a dash.
-- Of several names after `--mend` that the theme after `--theme` lacks, the first is reported.

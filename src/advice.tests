@@ -1,4 +1,4 @@
-import ./design
+import ./helpers { advice_for }
 
 const basics = """
   formula contrast(t: color, b: color) = abs(t.green - b.green)
@@ -6,28 +6,23 @@ const basics = """
   component page \{ root  background = paper  text fee = ink needs body }
   """
 
-fn advice_for(colors: Str, declarations: Str, scope: Scope = :every_theme) -> List<Text> {
-  checked = design.parse("{basics}\n{declarations}")
-  themes = assessment.assess_themes(checked) else panic("it has no error")
-  plan = mend.plan(checked, themes, scope, colors.split(',').map(name => "{name}"))
-  var written = List<u8>()
-  write(plan, checked.variants, piece => written.extend(piece))
-  written.utf8_lossy().lines().map(line => "{line}")
+fn advice_lines(colors: Str, declarations: Str, scope: Scope = :every_theme) -> List<Text> {
+  advice_for("{basics}\n{declarations}", colors, scope).lines().map(line => "{line}")
 }
 
 test "the totals come even if nothing failed" {
-  expect advice_for("ink", "color ink = #000  theme light")
+  expect advice_lines("ink", "color ink = #000  theme light")
     == ["Changes: 0. Failing texts: 0 before, 0 after."]
 }
 
 test "the color that's given first does the mending" {
   declarations = "color ink = #999  theme dark \{ color paper = #222 }"
-  expect advice_for("ink,paper", declarations)[0] == "theme dark: color ink = #9F9F9F"
-  expect advice_for("paper,ink", declarations)[0] == "theme dark: color paper = #1C1C1C"
+  expect advice_lines("ink,paper", declarations)[0] == "theme dark: color ink = #9F9F9F"
+  expect advice_lines("paper,ink", declarations)[0] == "theme dark: color paper = #1C1C1C"
 }
 
 test "a change doesn't reach past a theme that has its own definition" {
-  expect advice_for(
+  expect advice_lines(
     "ink",
     """
       color ink = #969696  theme light
@@ -43,7 +38,7 @@ test "a change doesn't reach past a theme that has its own definition" {
 }
 
 test "a theme is shielded from a change that would be a circle there" {
-  expect advice_for(
+  expect advice_lines(
     "ink",
     """
       color ink = gray-1  color gray-1 = #EEE  color gray-2 = #222  theme light
@@ -59,7 +54,7 @@ test "a theme is shielded from a change that would be a circle there" {
 }
 
 test "the last use of a theme's own color stays, counting the changes before it" {
-  expect advice_for(
+  expect advice_lines(
     "ink",
     """
       theme noon \{ color sun = #969696  color ink = sun }
@@ -77,7 +72,7 @@ test "the last use of a theme's own color stays, counting the changes before it"
 }
 
 test "a shield is a use, so a later theme may give up its own" {
-  expect advice_for(
+  expect advice_lines(
     "ink",
     """
       theme noon \{ color sun = #969696  color ink = sun }
@@ -93,7 +88,7 @@ test "a shield is a use, so a later theme may give up its own" {
 }
 
 test "a use that an earlier color gave up no longer counts" {
-  expect advice_for(
+  expect advice_lines(
     "link,ink",
     """
       component row \{ inside page  text more = link needs body }
@@ -109,14 +104,14 @@ test "a use that an earlier color gave up no longer counts" {
 }
 
 test "a common alias stays a use when every theme overrides it" {
-  expect advice_for(
+  expect advice_lines(
     "ink",
     "color ink = sun  theme noon \{ color sun = #969696  color ink = sun }",
   )[0] == "theme noon: color ink = #818181"
 }
 
 test "a threshold isn't a color" {
-  expect advice_for("ink,body,x", "color ink = #000  theme light") fails mend.UnknownColor {
+  expect advice_lines("ink,body,x", "color ink = #000  theme light") fails mend.UnknownColor {
     name: "body",
   }
 }
@@ -124,7 +119,7 @@ test "a threshold isn't a color" {
 test "other themes are neither mended nor listed, and a parent's change isn't assumed" {
   themes = "color ink = #969696  theme light  theme print extends light  theme plain"
   theme = each("light", "print", "plain")
-  expect advice_for("ink", themes, :only(theme)) == [
+  expect advice_lines("ink", themes, :only(theme)) == [
     "theme {theme}: color ink = #818181",
     "  mends page / fee: lowest 105.00 -> 126.00",
     "Changes: 1. Failing texts: 1 before, 0 after.",
@@ -132,7 +127,7 @@ test "other themes are neither mended nor listed, and a parent's change isn't as
 }
 
 test "the themes that extend the one being mended are shielded, however far below" {
-  expect advice_for(
+  expect advice_lines(
     "ink",
     """
       color ink = gray-1  color gray-1 = #EEE  color gray-2 = #222  theme light
@@ -161,7 +156,7 @@ fn changes_in_light(colors: Str, tint: Str, card_text: Str, minimum: Int) -> Lis
     theme light
     theme print extends light \{ color badge = tint  color mark = ink  threshold body = {minimum} }
     """
-  advice_for(colors, declarations, :only("light")).filter(line => line.starts_with("theme"))
+  advice_lines(colors, declarations, :only("light")).filter(line => line.starts_with("theme"))
 }
 
 test "two changes that only harm another theme together get one shield" {
@@ -191,9 +186,10 @@ test "another theme gets no shield if a later change undoes the harm" {
 test "with one theme to mend, a use in another counts, but not one that it inherits" {
   noon = "theme noon \{ color sun = #969696  color ink = sun }  theme heir extends noon"
   dusk = "theme dusk \{ color sun = #969696  color ink = sun }"
-  expect advice_for("ink", noon, :only("noon"))[0]
+  expect advice_lines("ink", noon, :only("noon"))[0]
     == "still fails in noon: page / fee: lowest 105.00"
-  expect advice_for("ink", "{noon}  {dusk}", :only("noon"))[0] == "theme noon: color ink = #818181"
+  expect advice_lines("ink", "{noon}  {dusk}", :only("noon"))[0]
+    == "theme noon: color ink = #818181"
 }
 
 test "a use that an earlier color gave up doesn't live on in a theme that inherited it" {
@@ -202,7 +198,7 @@ test "a use that an earlier color gave up doesn't live on in a theme that inheri
     theme noon \{ color sun = #969696  color ink = sun  color link = sun }
     theme heir extends noon
     """
-  expect advice_for("link,ink", declarations, :only("noon"))
+  expect advice_lines("link,ink", declarations, :only("noon"))
     .has("still fails in noon: page / fee: lowest 105.00")
 }
 
@@ -212,11 +208,11 @@ test "text isn't listed as worse if it's still ok, or if a later color makes up 
     component row \{ inside page  text sum = #000 needs low  text tip = pale needs high }
     component note \{ inside page  text more = pale needs body }
     """
-  expect advice_for("paper", declarations).filter(line => line.starts_with("worse")) == [
+  expect advice_lines("paper", declarations).filter(line => line.starts_with("worse")) == [
     "worse in light: row / tip: lowest 105.00 -> 25.00",
     "worse in light: note / more: lowest 105.00 -> 25.00",
   ]
-  expect not advice_for("paper,pale", declarations).any(line => line.starts_with("worse"))
+  expect not advice_lines("paper,pale", declarations).any(line => line.starts_with("worse"))
 }
 
 test "a value is only worse if it's lower and prints differently" {

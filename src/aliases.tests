@@ -1,10 +1,6 @@
-import ./helpers { rgba }
+import ./helpers { alias, rgba }
 
 fn literal(digits: Str) -> Paint { Paint { source: :literal(rgba(digits)), line: 1 } }
-
-fn alias(name: Str, opacity: Percent = 100) -> Paint {
-  Paint { source: :alias(name), opacity, line: 1 }
-}
 
 test "a chain leads from a paint to its literal" {
   palette: Palette = Map.of_pairs([("text", alias("ink")), ("ink", literal("123"))])

@@ -1,8 +1,4 @@
-import ./helpers { rgba }
-
-fn alias(name: Str, opacity: Percent = 100) -> Paint {
-  Paint { source: :alias(name), opacity, line: 1 }
-}
+import ./helpers { alias, rgba }
 
 fn palette_of(names: Str) -> Palette {
   gray = Paint { source: :literal(rgba("808080")), opacity: 80, line: 1 }

@@ -1,15 +1,11 @@
-import ./aliases { Paint }
+import ./helpers { alias, mistake_in }
+import ./aliases
 
 const any_formula = "formula contrast(t: color, b: color) = 1"
 const any_screen = `component screen { root  text a = #000 needs body }`
 
 fn Design.hex_of(self, theme: Str, name: Str) -> Text {
-  aliases.resolve(@themes[theme].colors, Paint { source: :alias(name), line: 1 }).color.hex()
-}
-
-fn mistake_in(text: Str) -> Text {
-  _ = parse(text) catch mistake { return "{mistake.line else 0}: {mistake.message}" }
-  "no mistake"
+  aliases.resolve(@themes[theme].colors, alias(name)).color.hex()
 }
 
 test "a theme overrides what it inherits, and inherited aliases follow" {
@@ -63,22 +59,22 @@ test "a comment hides just what every editor shows on its line, or is refused" {
 
 test "each mistake in a token or a theme is explained, with its line" {
   for (text, message) in [
-    ("", "0: there is no `theme` to check"),
-    ("theme a", "0: there is no `formula contrast`"),
-    ("color a = #123\n\ncolor a = #456", "3: color `a` is declared twice"),
-    ("threshold a = 1\nthreshold a = 2", "2: threshold `a` is declared twice"),
-    ("theme a\ntheme a", "2: theme `a` is declared twice"),
-    ("theme a extends a", "1: no theme named `a` is declared above this one"),
-    ("theme a \{\n", "2: expected `color`, `threshold` or `}`, but found the end of the file"),
-    ("color a = #12345", "1: `#12345` doesn't have 3, 4, 6 or 8 hex digits"),
-    ("color a = b at 101%", "1: `101%` isn't a whole percentage from 0 to 100"),
-    ("color a = b at 2.5%", "1: `2.5%` isn't a whole percentage from 0 to 100"),
-    ("color a = b at 50", "1: expected `%`, but found the end of the file"),
-    ("threshold a = -1", "1: expected a number, but found `-1`"),
-    ("threshold a = high", "1: expected a number, but found `high`"),
+    ("", "there is no `theme` to check"),
+    ("theme a", "there is no `formula contrast`"),
+    ("color a = #123\n\ncolor a = #456", "line 3: color `a` is declared twice"),
+    ("threshold a = 1\nthreshold a = 2", "line 2: threshold `a` is declared twice"),
+    ("theme a\ntheme a", "line 2: theme `a` is declared twice"),
+    ("theme a extends a", "line 1: no theme named `a` is declared above this one"),
+    ("theme a \{\n", "line 2: expected `color`, `threshold` or `}`, but found the end of the file"),
+    ("color a = #12345", "line 1: `#12345` doesn't have 3, 4, 6 or 8 hex digits"),
+    ("color a = b at 101%", "line 1: `101%` isn't a whole percentage from 0 to 100"),
+    ("color a = b at 2.5%", "line 1: `2.5%` isn't a whole percentage from 0 to 100"),
+    ("color a = b at 50", "line 1: expected `%`, but found the end of the file"),
+    ("threshold a = -1", "line 1: expected a number, but found `-1`"),
+    ("threshold a = high", "line 1: expected a number, but found `high`"),
     (
       "colour",
-      "1: expected `color`, `threshold`, `theme`, `formula` or `component`, but found `colour`",
+      "line 1: expected `color`, `threshold`, `theme`, `formula` or `component`, but found `colour`",
     ),
   ] {
     expect mistake_in(text) == message
@@ -140,26 +136,29 @@ test "a state keeps whatever it doesn't change" {
 
 test "each mistake in a component is explained, with its line" {
   for (text, message) in [
-    (`component a { root }`, "0: there is no `text` to check"),
-    (`component a { root } component a { root }`, "2: component `a` is declared twice"),
-    (`component a { state b {} state b {} }`, "2: state `b` is declared twice"),
-    (`component a { text b = c needs d text b = c needs d }`, "2: text `b` is declared twice"),
-    (`component a { background = b background = b }`, "2: `background` is declared twice"),
-    (`component a { text b = c }`, "2: expected `needs`, but found `}`"),
-    (`component a { inside b }`, "2: `a` is inside `b`, which isn't declared"),
-    (`component a { root inside a:b }`, "2: `a` is inside `a:b`, which isn't declared"),
-    (`component a { inside a }`, "2: `a` isn't a `root`, and no `inside` leads from it to one"),
+    (`component a { root }`, "there is no `text` to check"),
+    (`component a { root } component a { root }`, "line 2: component `a` is declared twice"),
+    (`component a { state b {} state b {} }`, "line 2: state `b` is declared twice"),
+    (`component a { text b = c needs d text b = c needs d }`, "line 2: text `b` is declared twice"),
+    (`component a { background = b background = b }`, "line 2: `background` is declared twice"),
+    (`component a { text b = c }`, "line 2: expected `needs`, but found `}`"),
+    (`component a { inside b }`, "line 2: `a` is inside `b`, which isn't declared"),
+    (`component a { root inside a:b }`, "line 2: `a` is inside `a:b`, which isn't declared"),
+    (
+      `component a { inside a }`,
+      "line 2: `a` isn't a `root`, and no `inside` leads from it to one",
+    ),
     (
       `component a { root state b { inside a:b } }`,
-      "2: `a:b` isn't a `root`, and no `inside` leads from it to one",
+      "line 2: `a:b` isn't a `root`, and no `inside` leads from it to one",
     ),
     (
       `component a { state default {} }`,
-      "2: `default` is the state that the component's own lines describe",
+      "line 2: `default` is the state that the component's own lines describe",
     ),
     (
       `component a { state b { state c {} } }`,
-      "2: expected `root`, `inside`, `background`, `text` or `}`, but found `state`",
+      "line 2: expected `root`, `inside`, `background`, `text` or `}`, but found `state`",
     ),
   ] {
     expect mistake_in(with_components(text)) == message
@@ -196,21 +195,24 @@ test "a theme's own threshold may be needed by just one state" {
 
 test "the first stray token in the file is refused, at the line where its declaration starts" {
   for (text, start) in [
-    (`theme a { threshold x = 1  color y = #000 }`, "2: threshold `x` in theme `a`"),
-    (`theme a { color y = #000  threshold x = 1 }`, "2: color `y` in theme `a`"),
-    (`theme b { threshold x = 1 } theme a { color y = #000 }`, "2: threshold `x` in theme `b`"),
-    ("theme a \{\ncolor x =\n#000 }", "3: color `x` in theme `a`"),
+    (`theme a { threshold x = 1  color y = #000 }`, "line 2: threshold `x` in theme `a`"),
+    (`theme a { color y = #000  threshold x = 1 }`, "line 2: color `y` in theme `a`"),
+    (
+      `theme b { threshold x = 1 } theme a { color y = #000 }`,
+      "line 2: threshold `x` in theme `b`",
+    ),
+    ("theme a \{\ncolor x =\n#000 }", "line 3: color `x` in theme `a`"),
     // A token of the theme that it extends isn't a common one.
     (
       `theme a { color x = #000 } theme b extends a { color x = #111 }`,
-      "2: color `x` in theme `a`",
+      "line 2: color `x` in theme `a`",
     ),
     // Nor does a name of the other kind count, whether it's common or used.
-    (`theme a { threshold x = 1 }  color x = x`, "2: threshold `x` in theme `a`"),
-    (`theme a { color body = #000 }`, "2: color `body` in theme `a`"),
+    (`theme a { threshold x = 1 }  color x = x`, "line 2: threshold `x` in theme `a`"),
+    (`theme a { color body = #000 }`, "line 2: color `body` in theme `a`"),
     // Broken aliases don't come first, and the last of a chain is the one that isn't used.
-    (`color y = y  theme a { color x = nothing }`, "2: color `x` in theme `a`"),
-    (`theme a { color x = #000  color y = x }`, "2: color `y` in theme `a`"),
+    (`color y = y  theme a { color x = nothing }`, "line 2: color `x` in theme `a`"),
+    (`theme a { color x = #000  color y = x }`, "line 2: color `y` in theme `a`"),
   ] {
     expect mistake_among([text, any_screen])
       == "{start} overrides no common one, and nothing uses it"
@@ -250,7 +252,7 @@ test "an undeclared name is reported on its own line, however the file is laid o
 
     mistake = mistake_in(source)
     expect mistake.contains("{name}x")
-    expect (name, mistake.cut(':').0) == (name, "{line}")
+    expect (name, mistake.cut(':').0) == (name, "line {line}")
   }
 }
 
@@ -298,7 +300,7 @@ test "a comment is refused just if it starts with a digit, right after part of a
     }
 
     // It's blamed even if it hides the rest of the formula, or of the file.
-    refusal = "{above.count(line_end) + 1}: `//` starts a comment"
+    refusal = "line {above.count(line_end) + 1}: `//` starts a comment"
     for rest in [line_end + below, "{line_end}theme dark", ""] {
       expect mistake_in(start + rest).cut(',').0 == refusal
     }
@@ -306,7 +308,8 @@ test "a comment is refused just if it starts with a digit, right after part of a
 }
 
 test "of a mistaken comment and another mistake, the one that's read first is reported" {
-  expect mistake_in("formula f(x) = y\n + x // 2") == "1: there is no parameter named `y`"
-  expect mistake_in("formula contrast(\nx) // 2\n = 1").starts_with("1: `contrast` has to take")
-  expect mistake_in("formula f(x) = x // 2\n + y // 3").starts_with("1: `//` starts a comment")
+  expect mistake_in("formula f(x) = y\n + x // 2") == "line 1: there is no parameter named `y`"
+  expect mistake_in("formula contrast(\nx) // 2\n = 1")
+    .starts_with("line 1: `contrast` has to take")
+  expect mistake_in("formula f(x) = x // 2\n + y // 3").starts_with("line 1: `//` starts a comment")
 }

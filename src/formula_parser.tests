@@ -1,6 +1,6 @@
 import ./color { Rgb }
 import ./formula { Undefined }
-import ./helpers { rgb, wcag }
+import ./helpers { mistake_in, rgb, wcag }
 
 fn parse(text: Str) -> Formula {
   var input = Reader(text), formulas = Formulas()
@@ -17,10 +17,8 @@ fn value_of(expression: Str) -> F64 {
     .contrast(rgb("010203"), rgb("0A141E"))
 }
 
-fn mistake_in(text: Str) -> Text {
-  _ = parse(text) catch Mistake(mistake) { return mistake.message }
-  "no mistake"
-}
+// All that a design needs apart from its formulas, which may follow on the same line.
+const rest_of_design = `theme light  component screen { root  text a = #000 needs body }`
 
 test "operators bind as they do in mathematics" {
   expect value_of("1 + 2 * 3") == 7.0 and value_of("(1 + 2) * 3") == 9.0
@@ -79,29 +77,29 @@ test "the branch that isn't chosen isn't worked out" {
 }
 
 test "a formula that is too deep is refused" {
-  expect mistake_in("formula f(x) = " + "(".repeat(600)) == "formula `f` is nested too deeply"
-  expect mistake_in("formula f(x) = 1" + " + 1".repeat(500)) == "formula `f` is nested too deeply"
+  body = each("(".repeat(600), "1" + " + 1".repeat(500))
+  expect mistake_in("formula f(x) = {body}") == "line 1: formula `f` is nested too deeply"
   expect value_of("1" + " + 1".repeat(499)) == 500.0
 }
 
 test "each mistake in a formula is explained" {
   for (text, message) in [
     ("f(x) = 1", "there is no `formula contrast`"),
-    ("f(x) = y", "there is no parameter named `y`"),
-    ("f(x) = f(x)", "no formula named `f` is declared above this one"),
-    ("f(x) = 1 formula f(x) = 2", "formula `f` is declared twice"),
-    ("f(x, x) = 1", "parameter `x` is declared twice"),
-    ("min(x) = 1", "`min` can't be a formula's name"),
-    ("f(c: color) = c", "`c` is a color, so it needs .red, .green or .blue"),
-    ("f(c: color) = c.alpha", "`c` is a color, so it needs .red, .green or .blue"),
-    ("f(c: color) = 1 formula g(x) = f(x)", "`x` isn't a color parameter"),
-    ("f(x) = min(x)", "expected `,`, but found `)`"),
-    ("f(x) = 1.2.3", "`1.2.3` isn't a number"),
-    ("f(x) = if x then 1 else 2", "expected <, <=, > or >=, but found `then`"),
-    ("f(x) = 1 +", "expected a number, a name or `(`, but found the end of the file"),
-    ("contrast(a, b) = 1", "`contrast` has to take (text: color, background: color)"),
+    ("f(x) = y", "line 1: there is no parameter named `y`"),
+    ("f(x) = f(x)", "line 1: no formula named `f` is declared above this one"),
+    ("f(x) = 1 formula f(x) = 2", "line 1: formula `f` is declared twice"),
+    ("f(x, x) = 1", "line 1: parameter `x` is declared twice"),
+    ("min(x) = 1", "line 1: `min` can't be a formula's name"),
+    ("f(c: color) = c", "line 1: `c` is a color, so it needs .red, .green or .blue"),
+    ("f(c: color) = c.alpha", "line 1: `c` is a color, so it needs .red, .green or .blue"),
+    ("f(c: color) = 1 formula g(x) = f(x)", "line 1: `x` isn't a color parameter"),
+    ("f(x) = min(x)", "line 1: expected `,`, but found `)`"),
+    ("f(x) = 1.2.3", "line 1: `1.2.3` isn't a number"),
+    ("f(x) = if x then 1 else 2", "line 1: expected <, <=, > or >=, but found `then`"),
+    ("f(x) = 1 +", "line 1: expected a number, a name or `(`, but found the end of the file"),
+    ("contrast(a, b) = 1", "line 1: `contrast` has to take (text: color, background: color)"),
   ] {
-    expect mistake_in("formula {text}") == message
+    expect mistake_in("{rest_of_design} formula {text}") == message
   }
 }
 
@@ -187,11 +185,6 @@ table Wrapper  | form: Str                | levels: Int {
 
 type Wrappers = List<Wrapper> where it.size <= 4
 
-fn refusal_of(source: Str) -> Text? {
-  _ = parse(source) catch Mistake(mistake) { return mistake.text() }
-  none
-}
-
 // The first formula wraps a long sum, and each of the others wraps a call of the one before. Every
 // length of sum that's near the limit is tried.
 test "the first formula over 500 levels is refused, and with none, contrast has a value" (
@@ -219,7 +212,7 @@ test "the first formula over 500 levels is refused, and with none, contrast has 
     }
 
     source = lines.join("\n")
-    expect refusal_of(source) == refusals.first()
+    expect mistake_in("{rest_of_design} {source}") == (refusals.first() else "no mistake")
     if refusals.is_empty() {
       expect parse(source).value(rgb("000"), rgb("FFF")) is not none
     }

@@ -1,9 +1,7 @@
 // These tests run the real main on a simulated machine.
 import tasks
 import server/scenarios { CommandResult, run_command, start_command }
-import ./helpers { wcag }
-
-const lender: [u8] = embed "../examples/lender.tokens"
+import ./helpers { lender, wcag }
 
 fn with_file(contents: [u8], scene: fn()) {
   scenarios.run(main, autostart: false, files: [("in", contents)], scene)

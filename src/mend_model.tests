@@ -1,10 +1,8 @@
 // Compares `--mend` with a slow, plain model, on generated designs. The model pastes each candidate
 // into the file's text and reads the report. It calls none of the code that mends.
-import ./advice
-import ./assessment
 import ./design
+import ./helpers { advice_for, report_of }
 import ./mend
-import ./report
 import ./samples { hex }
 import ./scope { Scope }
 
@@ -90,12 +88,11 @@ fn Sheet.pasted(self, theme: Theme?, color: Name, definition: Definition?) -> Sh
 fn Sheet.verdicts(self, themes: [Theme]) -> List<Verdict>? {
   var parsed = design.parse(@source()) catch _ { return none }
   parsed.themes.retain((name, _) => themes.any(theme => theme.name == name))
-  var written = List<u8>(), verdicts = List<Verdict>(), theme = ""
-  if report.write(parsed, :every_theme, :few, piece => written.extend(piece)).errors > 0 {
-    return none
-  }
+  printed = report_of(parsed)
+  if printed.tally.errors > 0 { return none }
 
-  for line in written.utf8_lossy().lines() {
+  var verdicts = List<Verdict>(), theme = ""
+  for line in printed.text.lines() {
     match line.words().list() {
       ["theme", name] => theme = name
       [mark, variant, "/", name, _, _, "lowest", lowest, ..] => verdicts.push(Verdict {
@@ -280,20 +277,12 @@ fn sheet_of(scale: [Literal; 3], overrides: [Override]) -> Sheet {
   sheet
 }
 
-fn advice_for(source: Str, only: Theme?, colors: [Name]) -> Text {
-  scope: Scope = if only is some(theme) { :only(theme.name) } else { :every_theme }
-  checked = design.parse(source)
-  themes = assessment.assess_themes(checked) else panic("it has no error")
-  plan = mend.plan(checked, themes, scope, colors.map(color => "{color.name}"))
-  var written = List<u8>()
-  advice.write(plan, checked.variants, piece => written.extend(piece))
-  written.into_text() else panic("advice is text")
-}
-
 fn expect_model_agrees(written: Sheet, only: Theme?, colors: [Name]) {
+  scope: Scope = if only is some(theme) { :only(theme.name) } else { :every_theme }
+  names = colors.map(color => color.name).join(",")
   mended: List<Theme> = if only is some(theme) { [theme] } else { copy Theme.all }
   if colors.has(:sun) and mended.all(theme => written.definition(theme, :sun) is none) {
-    expect advice_for(written.source(), only, colors) fails mend.UnknownColor { name: "sun" }
+    expect advice_for(written.source(), names, scope) fails mend.UnknownColor { name: "sun" }
     return
   }
 
@@ -323,7 +312,7 @@ fn expect_model_agrees(written: Sheet, only: Theme?, colors: [Name]) {
   expected.add(worse_lines(all_before, all_after))
   expected.add("Changes: {changes}. ")
   expected.add("Failing texts: {count_failing(before)} before, {count_failing(after)} after.\n")
-  expect advice_for(written.source(), only, colors) == expected
+  expect advice_for(written.source(), names, scope) == expected
 }
 
 test "--mend matches the model, and pasting its changes does no harm" (

@@ -1,9 +1,9 @@
 // Compares whole reports with a slow, plain model of the spec, on generated designs. The model
 // calls none of the program's code.
 import ./design
+import ./helpers { Report, mistake_in, report_of }
 import ./report { Show, Tally }
 import ./samples { Color, Inside, Sample, Tokens, Words, hex }
-import ./scope { Scope }
 
 // A color, with the line and the theme's block that it was written in.
 data Written { color: Color, line: Int, theme: Text? = none }
@@ -396,17 +396,6 @@ fn World.theme_lines(self, section: Str, show: Show, edit tally: Tally) -> Text 
   lines
 }
 
-fn report_of(source: Str, show: Show, scope: Scope = :every_theme) -> (Text, Tally) {
-  var written = List<u8>()
-  tally = report.write(design.parse(source), scope, show, piece => written.extend(piece))
-  (written.into_text() else panic("a report is text"), tally)
-}
-
-fn refusal_of(source: Str) -> Text? {
-  _ = design.parse(source) catch mistake { return mistake.text() }
-  none
-}
-
 fn totals_line(tally: Tally) -> Text {
   "Checked {(tally.readable + tally.failing).with_noun("pair", "pairs")}: "
     + "{tally.readable.with_commas()} readable, {tally.failing.with_commas()} failing, "
@@ -422,11 +411,12 @@ fn expect_model_agrees(sample: Sample) {
   }
 
   if first_stray(sample, source.lines()) is some(stray) {
-    expect refusal_of(source) == "{stray} overrides no common one, and nothing uses it"
+    expect mistake_in(source) == "{stray} overrides no common one, and nothing uses it"
     return
   }
 
-  (in_full, _) = report_of(source, :all)
+  checked = design.parse(source)
+  in_full = report_of(checked, :all).text
   sections = in_full.split_text("\n\n").list()
   for show in [Show.few, :failing, :all] {
     var expected = "", tally = Tally {}
@@ -434,7 +424,8 @@ fn expect_model_agrees(sample: Sample) {
       // A theme's section is the same by itself, where the totals are just its own.
       var own = Tally {}
       section = "theme {world.theme}\n{world.theme_lines(sections[n], show, edit own)}\n"
-      expect report_of(source, show, :only(world.theme)) == (section + totals_line(own), own)
+      expect report_of(checked, show, :only(world.theme))
+        == Report { text: section + totals_line(own), tally: own }
 
       expected.add(section)
       tally.readable += own.readable
@@ -442,7 +433,7 @@ fn expect_model_agrees(sample: Sample) {
       tally.errors += own.errors
     }
 
-    expect report_of(source, show) == (expected + totals_line(tally), tally)
+    expect report_of(checked, show) == Report { text: expected + totals_line(tally), tally }
   }
 }
 

@@ -1,6 +1,5 @@
 import ./candidates
-
-const lender: [u8] = embed "../examples/lender.tokens"
+import ./helpers { lender }
 
 test "a preview agrees with a full assessment, for each candidate in the lender's design" {
   checked = design.parse(lender.utf8_lossy())

@@ -1,3 +1,5 @@
+import ./helpers { report_of }
+
 // Contrast is the difference in red here, so that the numbers can be checked by hand.
 const basics = """
   formula contrast(t: color, b: color) = abs(t.red - b.red)  threshold body = 100
@@ -5,14 +7,12 @@ const basics = """
   color paper = #FFF
   """
 
-fn report_of(text: Str, show: Show = :few) -> Text {
-  var written = List<u8>()
-  _ = write(design.parse(text), :every_theme, show, piece => written.extend(piece))
-  written.into_text() else panic("a report is text")
+fn report_text(source: Str, show: Show = :few) -> Text {
+  report_of(design.parse(source), show).text
 }
 
 test "a failing pair comes with its nesting, state and alias chains" {
-  expect report_of("""
+  expect report_text("""
     {basics}
     color ink = #000  color shade = ink at 70%  color muted = ink at 80%
     theme light
@@ -43,7 +43,7 @@ test "a failing pair comes with its nesting, state and alias chains" {
 }
 
 test "a theme with an error doesn't stop the others from being checked" {
-  expect report_of("""
+  expect report_text("""
     {basics}
     theme dark
     theme light \{ color ink = #000 }
@@ -63,7 +63,7 @@ test "a theme with an error doesn't stop the others from being checked" {
 }
 
 test "a pair that the formula can't judge is an error, and only layers that show are listed" {
-  expect report_of("""
+  expect report_text("""
     formula contrast(t: color, b: color) = t.red / b.red  threshold body = 1  theme light
     component page \{ root  background = #FFF }
     component bar \{ inside page  background = #000  text a = #FFF needs body }
@@ -89,13 +89,13 @@ test "two states are only checked together if a third declares both" {
       state disabled \{ text fee = #888 needs body }
     """
   both = `state both { background = #AAA  text fee = #888 needs body }`
-  expect report_of("{card} }").ends_with("3 readable, 0 failing, 0 errors.\n")
-  expect report_of("{card} {both} }").ends_with("3 readable, 1 failing, 0 errors.\n")
+  expect report_text("{card} }").ends_with("3 readable, 0 failing, 0 errors.\n")
+  expect report_text("{card} {both} }").ends_with("3 readable, 1 failing, 0 errors.\n")
 }
 
 fn listed_backgrounds(show: Show) -> Text {
   veil = `theme a  component veil { inside page, veil  background = #00000080  text a = #000 needs body }`
-  lines = report_of("{basics} {veil}", show).lines().map(line => line.trim())
+  lines = report_text("{basics} {veil}", show).lines().map(line => line.trim())
   lines
     .filter(line => line.starts_with("#000000 on") or line.starts_with("and "))
     .map(line => if line.starts_with("#") { line[12..14] } else { line })

@@ -69,10 +69,141 @@ test "it exits with 1 if a pair fails, however narrowly" with scenarios {
   with_file(white_page_with("#777777"), () => { expect run_command("in").exit_code == 1 })
 }
 
+test "it lists the five failing pairs with the shortest nestings, and the worst" with scenarios {
+  source = """
+    {green_formula}
+    threshold body = 100
+    theme light
+    component screen \{ root  background = #FFF }
+    component veil \{ inside screen, veil  background = #00000080  text fee = #000 needs body }
+    """
+  stdout = """
+    theme light
+      FAIL   veil / fee (line 5): lowest 0.00, needs 100 (body), readable on 1 of 8 backgrounds
+             text: #000000
+             #000000 on #3F3F3F fails at 63.00
+               nesting: screen > veil > veil
+               #FFFFFF at screen: #FFFFFF
+               #7F7F7F at veil: #00000080
+               #3F3F3F at veil: #00000080
+             #000000 on #1F1F1F fails at 31.00
+               nesting: screen > veil > veil > veil
+               #FFFFFF at screen: #FFFFFF
+               #7F7F7F at veil: #00000080
+               #3F3F3F at veil: #00000080
+               #1F1F1F at veil: #00000080
+             #000000 on #0F0F0F fails at 15.00
+               nesting: screen > veil > veil > veil > veil
+               #FFFFFF at screen: #FFFFFF
+               #7F7F7F at veil: #00000080
+               #3F3F3F at veil: #00000080
+               #1F1F1F at veil: #00000080
+               #0F0F0F at veil: #00000080
+             #000000 on #070707 fails at 7.00
+               nesting: screen > veil > veil > veil > veil > veil
+               #FFFFFF at screen: #FFFFFF
+               #7F7F7F at veil: #00000080
+               #3F3F3F at veil: #00000080
+               #1F1F1F at veil: #00000080
+               #0F0F0F at veil: #00000080
+               #070707 at veil: #00000080
+             #000000 on #030303 fails at 3.00
+               nesting: screen > veil > veil > veil > veil > veil > veil
+               #FFFFFF at screen: #FFFFFF
+               #7F7F7F at veil: #00000080
+               #3F3F3F at veil: #00000080
+               #1F1F1F at veil: #00000080
+               #0F0F0F at veil: #00000080
+               #070707 at veil: #00000080
+               #030303 at veil: #00000080
+             #000000 on #000000 fails at 0.00
+               nesting: screen > veil > veil > veil > veil > veil > veil > veil > veil
+               #FFFFFF at screen: #FFFFFF
+               #7F7F7F at veil: #00000080
+               #3F3F3F at veil: #00000080
+               #1F1F1F at veil: #00000080
+               #0F0F0F at veil: #00000080
+               #070707 at veil: #00000080
+               #030303 at veil: #00000080
+               #010101 at veil: #00000080
+               #000000 at veil: #00000080
+             and 1 more, which --show failing lists
+
+    Checked 8 pairs: 1 readable, 7 failing, 0 errors.
+
+    """
+  with_file(source, () => {
+    expect run_command("in") == CommandResult { exit_code: 1, stdout }
+  })
+}
+
+test "a state with its own `inside` is judged only there" with scenarios {
+  source = """
+    {green_difference}
+    color ink = #000
+    theme light
+    component screen \{ root  background = #FFF }
+    component card \{ inside screen  state overdue \{ background = ink at 10% } }
+    component notice \{
+      inside card:default
+      text fee = ink at 50% needs body
+      state late \{ inside card:overdue }
+    }
+    """
+  stdout = """
+    theme light
+      ok     notice / fee (line 9): lowest 128.00, needs 125 (body), readable on 1 of 1 background
+      FAIL   notice:late / fee (line 9): lowest 115.00, needs 125 (body), readable on 0 of 1 background
+             text: ink at 50% -> #000000
+             #727272 on #E5E5E5 fails at 115.00
+               nesting: screen > card:overdue > notice:late
+               #FFFFFF at screen: #FFFFFF
+               #E5E5E5 at card:overdue: ink at 10% -> #000000
+
+    Checked 2 pairs: 1 readable, 1 failing, 0 errors.
+
+    """
+  with_file(source, () => {
+    expect run_command("in --show failing") == CommandResult { exit_code: 1, stdout }
+  })
+}
+
 test "it exits with 2 if one theme has an error, whatever the others find" with scenarios {
   ink = each("#000", "#777")
   with_file(white_page_with("ink", "theme dark  theme light \{ color ink = {ink} }"), () => {
     expect run_command("in").exit_code == 2
+  })
+}
+
+test "a missing threshold is reported in place of its theme's see-through root" with scenarios {
+  source = """
+    {green_formula}
+    color paper = #FFF
+    theme light \{ threshold body = 125 }
+    theme dark extends light \{ color paper = #000 at 99% }
+    theme outdoor \{ color paper = #FFF8 }
+    component screen \{
+      root  background = paper
+      text terms = #000 needs body
+    }
+    """
+  stdout = """
+    theme light
+      ok     screen / terms (line 8): lowest 255.00, needs 125 (body), readable on 1 of 1 background
+
+    theme dark
+      ERROR  line 6: root `screen` needs an opaque background, but has paper (dark) -> #000000 at 99%
+             No text was checked in this theme.
+
+    theme outdoor
+      ERROR  line 8: there is no threshold `body`
+             No text was checked in this theme.
+
+    Checked 1 pair: 1 readable, 0 failing, 2 errors.
+
+    """
+  with_file(source, () => {
+    expect run_command("in") == CommandResult { exit_code: 2, stdout }
   })
 }
 

@@ -86,6 +86,25 @@ test "--mend lightens a tint, and lists what still fails" with scenarios {
   expect_advice(source, "tint", lines)
 }
 
+test "--mend shades a tint that nests inside itself, in each theme" with scenarios {
+  source = """
+    {green_difference}
+    color tint = #000 at 30%
+    theme light
+    theme outdoor extends light \{ threshold body = 160 }
+    component screen \{ root  background = #FFF }
+    component card \{ inside screen, card  background = tint  text rate = #000 needs body }
+    """
+  lines = [
+    "theme light: color tint = #7D7D7D at 30%",
+    "  mends card / rate: lowest 1.00 -> 126.00",
+    "theme outdoor: color tint = #A1A1A1 at 30%",
+    "  mends card / rate: lowest 1.00 -> 162.00",
+    "Changes: 2. Failing texts: 2 before, 0 after.",
+  ]
+  expect_advice(source, "tint", lines)
+}
+
 test "--mend doesn't break one text to mend two" with scenarios {
   source = """
     {green_difference}
@@ -207,6 +226,32 @@ test "--mend gives a design with a broken theme its report" with scenarios {
   })
 }
 
+test "--mend gives its report to a design whose formula has no value for a pair" with scenarios {
+  source = """
+    formula contrast(text: color, background: color) = min(text.green / background.green, 21)
+    threshold body = 1.5
+    color ink = #FFF
+    theme light
+    component screen \{ root  background = #808080  text total = ink needs body }
+    component bar \{ inside screen  background = #000  text rate = ink needs body }
+    """
+  stdout = """
+    theme light
+      ok     screen / total (line 5): lowest 1.99, needs 1.5 (body), readable on 1 of 1 background
+      ERROR  bar / rate (line 6): a step of formula `contrast` has no finite value
+             text: ink -> #FFFFFF
+             #FFFFFF on #000000 has no contrast
+               nesting: screen > bar
+               #000000 at bar: #000000
+
+    Checked 1 pair: 1 readable, 0 failing, 1 error.
+
+    """
+  with_file(source, () => {
+    expect run_command("in --mend ink") == CommandResult { exit_code: 2, stdout }
+  })
+}
+
 test "--mend changes nothing for a design that gets 2, whatever it names" with scenarios {
   mistake = each("color paper = night", "color papr = #000", "color paper")
   with_file("{gray_on_white}  theme light  theme dark \{ {mistake} }  {terms_screen}", () => {
@@ -223,7 +268,8 @@ test "--mend refuses a name that no theme has" with scenarios {
 
 test "--mend refuses an empty or repeated name before it reads the file" with scenarios {
   with_file(pale_terms, () => {
-    outcome = run_command("{each("in", "x")} --mend={each("", "ink,", ",ink", "ink,paper,ink")}")
+    colors = each("", "ink,", ",ink", "ink,ink", "ink,paper,ink")
+    outcome = run_command("{each("in", "x")} --mend={colors}")
     expect outcome.exit_code == 2 and outcome.stdout == ""
     expect outcome.stderr.contains("can't have an empty or repeated name")
   })

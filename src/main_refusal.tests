@@ -41,6 +41,17 @@ test "it exits with 2 if `contrast` names the background first" with scenarios {
   expect_refused(swapped, "line 1: `contrast` has to take the text first, and then the background")
 }
 
+test "swapped parameters are reported at the line of their formula" with scenarios {
+  source = """
+    threshold body = 125
+    formula contrast(background: color, text: color) = background.green - text.green
+    color ink = #000
+    theme light
+    component screen \{ root  background = #FFF  text terms = ink needs body }
+    """
+  expect_refused(source, "line 2: `contrast` has to take the text first, and then the background")
+}
+
 test "an overlong formula is refused once, at its own line" with scenarios {
   source = """
     threshold body = 125
@@ -144,6 +155,20 @@ test "an undeclared state is reported where it's written, within a state too" wi
     }
     """
   expect_refused(source, "line 10: `card:late` is inside `screen:lat`, which isn't declared")
+}
+
+test "a state that only sits inside itself is refused" with scenarios {
+  source = """
+    {green_difference}
+    color ink = #000
+    theme light
+    component screen \{ root  background = #FFF  text terms = ink needs body }
+    component card \{
+      inside screen
+      state late \{ inside card:late }
+    }
+    """
+  expect_refused(source, "line 8: `card:late` isn't a `root`, and no `inside` leads from it to one")
 }
 
 test "it exits with 2 if a theme misspells an override" with scenarios {

@@ -1,23 +1,21 @@
 #!/bin/sh
-# Runs the built program, $PROGRAM, on designs that are far larger than a real one.
-set -eu
+# Runs the built program on designs that are far larger than a real one.
+. "$(dirname "$0")/helpers.sh"
 
 # Starts a design with the example's formula and thresholds.
 start_design() {
-  sed '/^color/,$d' "$(dirname "$0")/../examples/lender.tokens"
+  example_formulas
   echo 'theme light'
   echo 'component page { root  background = #FFF }'
 }
 
-# Takes a file, the exit code, the last line, and any theme to work on.
+# Takes the output's last line, the exit code and the program's arguments. The output is left in the
+# file out.
 expect_outcome() {
-  code=0
-  "$PROGRAM" "$1" ${4:+--theme "$4"} > out || code=$?
-  summary=$(tail -n 1 out)
-  if [ "$code" != "$2" ] || [ "$summary" != "$3" ]; then
-    echo "$1: expected $2 and '$3', but got $code and '$summary'"
-    exit 1
-  fi
+  last_line=$1
+  shift
+  expect_exit "$@" > out
+  expect_same "$(tail -n 1 out)" "$last_line"
 }
 
 # Three tints that nest in any order, to any depth. The counts come from a separate program.
@@ -31,9 +29,11 @@ expect_outcome() {
     state c { background = #006B3F at 8% }
   }'
 } > tangled.tokens
-expect_outcome tangled.tokens 1 'Checked 1,560,961 pairs: 292,544 readable, 1,268,417 failing, 0 errors.'
+expect_outcome 'Checked 1,560,961 pairs: 292,544 readable, 1,268,417 failing, 0 errors.' \
+  1 tangled.tokens
 echo 'theme lax { threshold body = 1 }' >> tangled.tokens
-expect_outcome tangled.tokens 0 'Checked 1,560,961 pairs: 1,560,961 readable, 0 failing, 0 errors.' lax
+expect_outcome 'Checked 1,560,961 pairs: 1,560,961 readable, 0 failing, 0 errors.' \
+  0 tangled.tokens --theme lax
 
 # 100,000 layers, each with a color of its own, which slowly darken the page.
 {
@@ -47,7 +47,7 @@ expect_outcome tangled.tokens 0 'Checked 1,560,961 pairs: 1,560,961 readable, 0 
   }'
   echo 'component terms { inside page, layer100000  text fee = #000 needs body }'
 } > deep.tokens
-expect_outcome deep.tokens 1 'Checked 2 pairs: 1 readable, 1 failing, 0 errors.'
+expect_outcome 'Checked 2 pairs: 1 readable, 1 failing, 0 errors.' 1 deep.tokens
 
 # A circle of 1,000 aliases is one mistake.
 {
@@ -55,15 +55,13 @@ expect_outcome deep.tokens 1 'Checked 2 pairs: 1 readable, 1 failing, 0 errors.'
   awk 'BEGIN { for (n = 0; n < 1000; n++) print "color c" n " = c" ((n + 1) % 1000) }'
   echo 'component terms { inside page  text fee = c0 needs body }'
 } > circle.tokens
-expect_outcome circle.tokens 2 'Checked 0 pairs: 0 readable, 0 failing, 1 error.'
+expect_outcome 'Checked 0 pairs: 0 readable, 0 failing, 1 error.' 2 circle.tokens
 
+# Takes a file, and the message that it's refused with.
 expect_refusal() {
-  code=0
-  "$PROGRAM" "$1" > out 2> err || code=$?
-  if [ "$code" != 2 ] || [ -s out ] || [ "$(cat err)" != "readable: $1: $2" ]; then
-    echo "$1: expected 2, no report and '$2', but got $code and '$(cat err)'"
-    exit 1
-  fi
+  expect_exit 2 "$1" > out
+  [ ! -s out ] || fail "$1: expected no report"
+  expect_same "$(cat err)" "readable: $1: $2"
 }
 
 # Of a theme's 100,000 colors, only the last isn't used.
@@ -88,15 +86,13 @@ awk 'BEGIN {
 }' > long.tokens
 expect_refusal long.tokens 'line 1: formula `long` is nested too deeply'
 
+# The rest is about --mend, which has to be quick too.
+time_limit=30
+
 # Mends the color `c`. Each design has a text that can't be mended, so every candidate is tried.
 expect_mending() {
   echo 'component note { inside page  text hint = #EEE needs body }' >> "$1"
-  code=0
-  timeout 30 "$PROGRAM" "$1" --mend c > out || code=$?
-  if [ "$code" != 1 ] || [ "$(tail -n 1 out)" != "$2" ]; then
-    echo "$1: expected 1 and '$2', but got $code and '$(tail -n 1 out)'"
-    exit 1
-  fi
+  expect_outcome "$2" 1 "$1" --mend c
 }
 
 # 10,000 pairs, whose texts and backgrounds all depend on a color with 3,000 others in its scale.
@@ -114,7 +110,7 @@ expect_mending wide.tokens 'Changes: 1. Failing texts: 10,001 before, 1 after.'
 
 # With that change pasted, the report agrees.
 sed "s/^theme light\$/theme light { $(sed -n 's/^theme light: //p' out) }/" wide.tokens > pasted.tokens
-expect_outcome pasted.tokens 1 'Checked 10,001 pairs: 10,000 readable, 1 failing, 0 errors.'
+expect_outcome 'Checked 10,001 pairs: 10,000 readable, 1 failing, 0 errors.' 1 pasted.tokens
 
 # 5,000 themes, each of which inherits the change from the one above it.
 {
@@ -128,11 +124,6 @@ expect_mending heirs.tokens 'Changes: 1. Failing texts: 10,000 before, 5,000 aft
 # Mending just the first of them leaves the last, which is dark, in need of a shield.
 sed 's/background = #FFF/background = paper/' heirs.tokens > shielded.tokens
 echo 'color paper = #FFF  theme dark extends t4999 { color paper = #111 }' >> shielded.tokens
-code=0
-timeout 30 "$PROGRAM" shielded.tokens --theme light --mend c > out || code=$?
-shields=$(grep 'as before' out || true)
-if [ "$code" != 1 ] || [ "$shields" != 'theme dark: color c = #999999  // as before' ] ||
-  [ "$(tail -n 1 out)" != 'Changes: 2. Failing texts: 2 before, 1 after.' ]; then
-  echo "shielded.tokens: expected 1 and one shield, but got $code and '$(head out)'"
-  exit 1
-fi
+expect_outcome 'Changes: 2. Failing texts: 2 before, 1 after.' \
+  1 shielded.tokens --theme light --mend c
+expect_same "$(grep 'as before' out)" 'theme dark: color c = #999999  // as before'

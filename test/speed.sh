@@ -1,11 +1,12 @@
 #!/bin/sh
-# Checks that the built program, $PROGRAM, is quick to mend designs that have few pairs, but whose
+# Checks that the built program is quick to mend designs that have few pairs, but whose
 # tints nest inside themselves. No run should take more than a few seconds.
-set -eu
+. "$(dirname "$0")/helpers.sh"
+time_limit=25
 
 # Starts a design with the example's formula and thresholds. Takes the card's plain background.
 start_design() {
-  sed '/^color/,$d' "$(dirname "$0")/../examples/lender.tokens"
+  example_formulas
   echo "color paper = #FFF
     theme light
     theme dark { color paper = #101828 }
@@ -19,17 +20,9 @@ start_design() {
     }"
 }
 
-# Takes the program's arguments, and saves what it prints in the file out.
-expect_quick() {
-  code=0
-  timeout 25 "$PROGRAM" "$@" > out || code=$?
-  [ "$code" != 124 ] || { echo "$*: took over 25 seconds"; exit 1; }
-  [ "$code" = 1 ] || { echo "$*: expected exit code 1, but got $code"; exit 1; }
-}
-
-# The same, with the right output on standard input.
+# Takes the program's arguments, with the right output on standard input.
 expect_advice() {
-  expect_quick "$@"
+  expect_exit 1 "$@" > out
   diff - out
 }
 
@@ -92,6 +85,6 @@ for fill in paper '#0000'; do
         component terms { inside card:default  background = $fill  text rate = ink needs body }
         component note { inside screen  text hint = paper needs body }"
     } > "$file"
-    for color in ink paper blue glass; do expect_quick "$file" --mend "$color"; done
+    for color in ink paper blue glass; do expect_exit 1 "$file" --mend "$color" > out; done
   done
 done

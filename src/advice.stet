@@ -1,9 +1,9 @@
 // Writes what `--mend` prints in place of the report.
 import io
 import ./aliases
-import ./assessment { Assessment, TextId }
+import ./assessment { Assessment, TextId, Themes }
 import ./components { Variant }
-import ./mend { Change, Plan, Themes }
+import ./mend { Change, Plan }
 import ./report { rounded_down }
 import ./scope { Scope }
 

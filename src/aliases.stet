@@ -9,6 +9,9 @@ pub type Source = literal(Rgba) | alias(Text)
 // block it was written, if any.
 pub data Paint { source: Source, opacity: Percent = 100, line: Int, theme: Text? = none }
 
+// Whether a theme declares this itself, and so doesn't get it from a parent or the common tokens.
+pub fn Paint.is_declared_in(self, theme: Text) -> Bool { @theme == theme }
+
 // The named colors of one theme.
 pub type Palette = Map<Text, Paint>
 

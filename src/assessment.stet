@@ -15,6 +15,8 @@ pub data TextId { surface: Size, position: Size }
 // A theme that has no error. `failing` is in the report's order.
 pub data Assessment { tokens: Tokens, lowest: Map<TextId, F64>, failing: Set<TextId> }
 
+pub type Themes = Map<Text, Assessment>
+
 spec fn label_of(checked: Design, text: TextId) -> Label? {
   labels = (try checked.variants.get(text.surface)).labels
   if text.position < labels.size { labels.value_at(text.position) } else { none }
@@ -99,7 +101,7 @@ pub fn assess(checked: Design, tokens: Tokens) -> Assessment? {
 }
 
 // Whether these are the design's themes as they're written, each with its true verdicts.
-pub spec fn assesses(themes: Map<Text, Assessment>, checked: Design) -> Bool {
+pub spec fn assesses(themes: Themes, checked: Design) -> Bool {
   every name: Text { themes.has(name) == checked.themes.has(name) }
     and every name, theme in themes {
       identical(checked.themes.get(name), theme.tokens) and is_accurate(checked, theme)
@@ -107,11 +109,11 @@ pub spec fn assesses(themes: Map<Text, Assessment>, checked: Design) -> Bool {
 }
 
 // Returns none if any theme has an error.
-pub fn assess_themes(checked: Design) -> Map<Text, Assessment>? {
+pub fn assess_themes(checked: Design) -> Themes? {
   claim (result is none) == has_error(checked)
   claim if result is some(themes) { assesses(themes, checked) }
 
-  var themes = Map<Text, Assessment>()
+  var themes = Themes()
   for theme, tokens in checked.themes { themes[theme] = try assess(checked, tokens) }
 
   themes

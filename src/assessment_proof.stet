@@ -1,7 +1,7 @@
 // Why the themes' assessments give the exit code that the design means.
 part of assessment
 
-pub proof fn failing_gives_outcome(themes: Map<Text, Assessment>, checked: Design, scope: Scope) {
+pub proof fn failing_gives_outcome(themes: Themes, checked: Design, scope: Scope) {
   require assesses(themes, checked)
   claim outcome(checked, scope)
     == if any name, theme in themes { scope.has(name) and theme.failing.size > 0 } { 1 } else { 0 }

@@ -1,11 +1,11 @@
 // Works out which declarations would mend failing text, one color and one theme at a time.
-import ./aliases { Paint, Source }
-import ./assessment { Assessment, TextId, assesses, is_accurate }
+import ./aliases { Paint }
+import ./assessment { Assessment, TextId, Themes, assesses, is_accurate }
 import ./choice { Choice, Question, is_unharmed }
 import ./design { Design }
+import ./last_use { Declarations }
 import ./scope { Scope }
 import ./tokens { differs_only_in }
-import ./usage
 
 // A text that goes from failing to `ok`, with its lowest values.
 pub data Mended { text: TextId, before: F64, after: F64 }
@@ -16,8 +16,6 @@ pub data Change { theme: Text, color: Text, paint: Paint, is_shield: Bool, mende
 // `before` has the themes as they're written, and `after` has them with every change pasted. Both
 // have the themes outside `scope` too, since those may inherit a change.
 pub data Plan { scope: Scope, changes: List<Change>, before: Themes, after: Themes }
-
-pub type Themes = Map<Text, Assessment>
 
 pub data UnknownColor { name: Text }
 
@@ -100,7 +98,7 @@ fn mend_color(checked: Design, edit themes: Themes, scope: Scope, color: Text) -
     if not scope.has(theme) { continue }
     definition = themes[theme].tokens.colors.get(color) else continue
     current = match checked.parents.get(theme) {
-      some(parent) if definition.theme != theme => themes[parent].tokens.colors[color]
+      some(parent) if not definition.is_declared_in(theme) => themes[parent].tokens.colors[color]
       else => definition
     }
 
@@ -109,7 +107,7 @@ fn mend_color(checked: Design, edit themes: Themes, scope: Scope, color: Text) -
       choice.choose(checked, themes[theme], Question { theme, color, current, must_keep_source })
     if best.action is not :leave {
       change = Change(theme, color, themes[theme], best)
-      declarations.sources[theme] = change.paint.source
+      declarations.record(theme, change.paint.source)
       changes.push(change)
     }
 
@@ -137,7 +135,7 @@ fn inherit_changes(
     invariant differs_only_in(pasted, themes[theme].tokens, colors)
 
     paint = themes[parent].tokens.colors.get(color) else continue
-    if pasted.colors[color].theme != theme { pasted.colors[color] = paint }
+    if not pasted.colors[color].is_declared_in(theme) { pasted.colors[color] = paint }
   }
 
   if pasted.colors == themes[theme].tokens.colors { return [] }
@@ -176,36 +174,4 @@ fn Change.new(theme: Text, color: Text, before: Assessment, best: Choice) -> Cha
     is_shield: best.action is :restore,
     mended,
   }
-}
-
-// The themes' own declarations of one color. `sources` has what each of them names, and `safe` has
-// the colors that need none of them as a use, because they're common or something else uses them.
-type Declarations { sources: Map<Text, Source>, safe: Set<Text> }
-
-fn Declarations.new(checked: Design, themes: Themes, scope: Scope, color: Text) -> Declarations {
-  var pasted = checked, sources = Map<Text, Source>()
-  for theme, assessed in themes {
-    pasted.themes[theme] = assessed.tokens
-
-    // Outside `scope`, an inherited definition may have been replaced since, so it's no use.
-    if not scope.has(theme) {
-      pasted.themes[theme].colors.retain((_, paint) => paint.theme == theme)
-    }
-
-    if assessed.tokens.colors.get(color) is some(paint) and paint.theme == theme {
-      sources[theme] = paint.source
-    }
-  }
-
-  var safe = usage.used_apart_from(pasted, color)
-  safe.extend(checked.common.colors.keys())
-  Declarations { sources, safe }
-}
-
-// Whether a theme's declaration is all that keeps a color from passing for a misspelled override.
-fn Declarations.has_last_use(self, theme: Text) -> Bool {
-  source = @sources.get(theme) else return false
-  source is :alias(name)
-    and not @safe.has(name)
-    and not @sources.any((other, named) => named == source and other != theme)
 }

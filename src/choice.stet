@@ -60,9 +60,7 @@ pub fn try_definition(
   }
 
   if before.tokens.colors[name] == paint { return before }
-  var pasted = copy before.tokens
-  pasted.colors[name] = paint
-  try_tokens(checked, before, pasted)
+  try_tokens(checked, before, before.tokens.with_color(name, paint))
 }
 
 // The same, for any number of definitions at once.

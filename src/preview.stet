@@ -130,8 +130,7 @@ fn Preview.seems_ok(self, text: TextId, value: Rgba, backgrounds: [Rgb]) -> Bool
 }
 
 fn Preview.scene_with(self, paint: Paint) -> Scene {
-  var pasted = copy @before.tokens
-  pasted.colors[@name] = paint
+  pasted = @before.tokens.with_color(@name, paint)
   Scene(@checked.variants, pasted) catch _ { panic("a definition that has a forecast is sound") }
 }
 

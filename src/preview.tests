@@ -8,8 +8,7 @@ test "a preview agrees with a full assessment, for each candidate in the lender'
   before = assessment.assess(checked, tokens) else panic("it has no error")
   var quick = Preview(checked, before, name)
   for paint in candidates.alternatives(tokens.colors, tokens.colors[name]) {
-    var pasted = copy tokens
-    pasted.colors[name] = paint
+    pasted = tokens.with_color(name, paint)
     helps = assessment.assess(checked, pasted) is some(after) and after.failing.is_empty()
     expect (quick.best([paint], before.failing) == paint) == helps
   }
@@ -63,9 +62,7 @@ test "whatever its samples miss, a preview finds what assessing every candidate 
   paints = candidates.alternatives(tokens.colors, tokens.colors["c"])
   var best: Paint? = none, fewest = before.failing.size
   for paint in paints {
-    var pasted = copy tokens
-    pasted.colors["c"] = paint
-    after = assessment.assess(checked, pasted) else continue
+    after = assessment.assess(checked, tokens.with_color("c", paint)) else continue
     if after.failing.size < fewest and before.failing.has_all(after.failing) {
       best = paint
       fewest = after.failing.size

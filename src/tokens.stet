@@ -34,6 +34,15 @@ pub spec fn differs_only_in(after: Tokens, before: Tokens, changed: [Text]) -> B
   }
 }
 
+// Returns these tokens with one color's definition pasted in.
+pub fn Tokens.with_color(self, name: Text, paint: Paint) -> Tokens {
+  claim result.colors.get(name) == paint and differs_only_in(result, self, [name])
+
+  var pasted = self
+  pasted.colors[name] = paint
+  pasted
+}
+
 // Aliases stay unresolved here, so one that is inherited follows its target's override.
 pub fn Tokens.overridden_by(self, overrides: Tokens) -> Tokens {
   claim is_override(result, self, overrides)

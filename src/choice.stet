@@ -6,11 +6,13 @@ import ./design { Design }
 import ./preview { Preview }
 import ./tokens { Tokens, differs_only_in }
 
-// `current` is what the theme has or inherits, now that its parent has had its turn. With
-// `must_keep_source`, the file would be refused if the definition stopped naming its source.
-pub data Question { theme: Text, color: Text, current: Paint, must_keep_source: Bool }
+// With `must_keep_source`, the file would be refused if the definition stopped naming its source.
+pub data Question { theme: Text, color: Text, must_keep_source: Bool }
 
-pub type Action = leave | restore | replace
+pub type Action =
+  | leave    // The theme declares nothing new, so it takes any change that its parent has.
+  | shield   // It declares its old definition, since its parent's change would harm it.
+  | replace  // It declares a definition that leaves fewer texts failing.
 
 // `after` is the theme with the definition that was chosen.
 pub data Choice { action: Action, after: Assessment }
@@ -22,48 +24,44 @@ pub spec fn is_unharmed(checked: Design, before: Assessment, after: Assessment) 
   }
 }
 
-// `before` is the theme as it stood when this color's turn began.
-pub fn choose(checked: Design, before: Assessment, question: Question) -> Choice {
+// Gives a theme its parent's new definition of a color, if there is one and it does no harm.
+pub fn take_or_shield(checked: Design, before: Assessment, name: Text, offered: Paint?) -> Choice {
+  proved require is_accurate(checked, before)
+  claim is_unharmed(checked, before, result.after)
+  claim differs_only_in(result.after.tokens, before.tokens, [name])
+  claim result.action is not :replace
+
+  paint = offered else return Choice { action: :leave, after: before }
+  match try_tokens(checked, before, before.tokens.with_color(name, paint)) {
+    some(after) => Choice { action: :leave, after }
+
+    // The old definition gives the old verdicts, so it's never ruled out.
+    none => Choice { action: :shield, after: before }
+  }
+}
+
+// Returns the best candidate, if it leaves fewer texts failing than `take_or_shield` would, and
+// otherwise what that returns. `before` is the theme as it stood when this color's turn began.
+pub fn choose(checked: Design, before: Assessment, question: Question, offered: Paint?) -> Choice {
   proved require is_accurate(checked, before)
   claim is_unharmed(checked, before, result.after)
   claim differs_only_in(result.after.tokens, before.tokens, [question.color])
 
   name = question.color
-  former = Paint { ..before.tokens.colors[name], theme: question.theme }
-
-  // The old definition gives the old verdicts, so it's never ruled out, and nothing else that's
-  // allowed leaves more failing texts.
-  fallback = match try_definition(checked, before, name, question.current) {
-    some(after) => Choice { action: :leave, after }
-    none => Choice { action: :restore, after: before }
-  }
-
+  fallback = take_or_shield(checked, before, name, offered)
   if fallback.after.failing.is_empty() { return fallback }
+
+  former = Paint { ..before.tokens.colors[name], theme: question.theme }
   paints = candidates.alternatives(before.tokens.colors, former)
     .filter(paint => not question.must_keep_source or paint.source == former.source)
   var quick = Preview(checked, before, name)
   paint = quick.best(paints, fallback.after.failing) else return fallback
-  after = try_definition(checked, before, name, paint) else panic("the preview found no harm in it")
+  after = try_tokens(checked, before, before.tokens.with_color(name, paint))
+    else panic("the preview found no harm in it")
   Choice { action: :replace, after }
 }
 
 // Returns none if the theme would have an error, or a text that was `ok` would fail.
-pub fn try_definition(
-  checked: Design,
-  before: Assessment,
-  name: Text,
-  paint: Paint,
-) -> Assessment? {
-  proved require is_accurate(checked, before)
-  claim if result is some(after) {
-    is_unharmed(checked, before, after) and differs_only_in(after.tokens, before.tokens, [name])
-  }
-
-  if before.tokens.colors[name] == paint { return before }
-  try_tokens(checked, before, before.tokens.with_color(name, paint))
-}
-
-// The same, for any number of definitions at once.
 pub fn try_tokens(checked: Design, before: Assessment, pasted: Tokens) -> Assessment? {
   proved require is_accurate(checked, before)
   claim if result is some(after) {

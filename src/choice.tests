@@ -1,6 +1,6 @@
-// Chooses for the color `c`, in a design whose page has these lines. With `inherited`, the theme
-// now gets that color's definition for `c`.
-fn chosen(colors: Str, page: Str, inherited: Str = "c", must_keep_source: Bool = false) -> Text {
+// Chooses for the color `c`, in a design whose page has these lines. With `inherited`, the theme's
+// parent offers that color's definition for `c`.
+fn chosen(colors: Str, page: Str, inherited: Str? = none, must_keep_source: Bool = false) -> Text {
   checked = design.parse("""
     formula contrast(t: color, b: color) = abs(t.green - b.green) + 0 / (t.red - 1)
     threshold body = 125  theme light  {colors}
@@ -8,8 +8,8 @@ fn chosen(colors: Str, page: Str, inherited: Str = "c", must_keep_source: Bool =
     """)
   tokens = checked.themes["light"]
   before = assess(checked, tokens) else panic("it has no error")
-  current = tokens.colors[inherited]
-  best = choose(checked, before, Question { theme: "light", color: "c", current, must_keep_source })
+  offered = inherited.map(name => tokens.colors[name])
+  best = choose(checked, before, Question { theme: "light", color: "c", must_keep_source }, offered)
   "{best.action.name} {aliases.describe([best.after.tokens.colors["c"]])}"
 }
 
@@ -25,8 +25,8 @@ test "the earliest of the candidates that mend the most is chosen" {
 
 test "an inherited change is kept unless it does harm" {
   expect chosen("color c = #333  color new = #444", on_white, "new") == "leave #444444"
-  expect chosen("color c = #333  color new = #EEE", on_white, "new") == "restore #333333"
-  expect chosen("color c = #333  color new = c", on_white, "new") == "restore #333333"
+  expect chosen("color c = #333  color new = #EEE", on_white, "new") == "shield #333333"
+  expect chosen("color c = #333  color new = c", on_white, "new") == "shield #333333"
 }
 
 test "a text that was ok isn't given up, even for two that fail" {

@@ -1,4 +1,11 @@
 // Works out which declarations would mend failing text, one color and one theme at a time.
+//
+// Every theme either takes its parent's change or is shielded from it, by `choice.take_or_shield`.
+// Just two things depend on whether the theme is one that's being mended:
+// - If it is, it may get a definition of its own instead. That has to be settled before the next
+//   color is tried, so it meets its parent's changes a color at a time, in `mend_color`.
+// - If it isn't, it should get no line that it can do without. So it waits for all the changes, and
+//   takes them together if it can, in `inherit_changes`.
 import ./aliases { Paint }
 import ./assessment { Assessment, TextId, Themes, assesses, is_accurate }
 import ./choice { Choice, Question, is_unharmed }
@@ -95,18 +102,11 @@ fn mend_color(checked: Design, edit themes: Themes, scope: Scope, color: Text) -
   for theme in themes.keys() {
     invariant are_unharmed(checked, old themes, themes) and change_only([color], old themes, themes)
 
-    if not scope.has(theme) { continue }
-    definition = themes[theme].tokens.colors.get(color) else continue
-    current = match checked.parents.get(theme) {
-      some(parent) if not definition.is_declared_in(theme) => themes[parent].tokens.colors[color]
-      else => definition
-    }
-
-    must_keep_source = declarations.has_last_use(theme)
-    best =
-      choice.choose(checked, themes[theme], Question { theme, color, current, must_keep_source })
-    if best.action is not :leave {
-      change = Change(theme, color, themes[theme], best)
+    if not scope.has(theme) or not themes[theme].tokens.colors.has(color) { continue }
+    question = Question { theme, color, must_keep_source: declarations.has_last_use(theme) }
+    offered = parents_change(checked, themes, theme, color)
+    best = choice.choose(checked, themes[theme], question, offered)
+    if change_for(theme, color, themes[theme], best) is some(change) {
       declarations.record(theme, change.paint.source)
       changes.push(change)
     }
@@ -129,41 +129,46 @@ fn inherit_changes(
   claim are_unharmed(checked, old themes, themes) and change_only(colors, old themes, themes)
   claim every change in result { change.is_shield }
 
-  parent = checked.parents.get(theme) else return []
+  offers = colors.filter_map(color => (color, try parents_change(checked, themes, theme, color)))
+  if offers.is_empty() { return [] }
+
   var pasted = copy themes[theme].tokens
-  for color in colors {
+  for (color, offered) in offers {
     invariant differs_only_in(pasted, themes[theme].tokens, colors)
 
-    paint = themes[parent].tokens.colors.get(color) else continue
-    if not pasted.colors[color].is_declared_in(theme) { pasted.colors[color] = paint }
+    pasted.colors[color] = offered
   }
 
-  if pasted.colors == themes[theme].tokens.colors { return [] }
   if choice.try_tokens(checked, themes[theme], pasted) is some(after) {
     themes[theme] = after
     return []
   }
 
   var shields = List<Change>()
-  for color in colors {
+  for (color, offered) in offers {
     invariant are_unharmed(checked, old themes, themes) and change_only(colors, old themes, themes)
 
-    paint = pasted.colors.get(color) else continue
-    match choice.try_definition(checked, themes[theme], color, paint) {
-      some(after) => themes[theme] = after
-      none => shields.push(Change.shield(theme, color, themes[theme]))
-    }
+    chosen = choice.take_or_shield(checked, themes[theme], color, offered)
+    if change_for(theme, color, themes[theme], chosen) is some(shield) { shields.push(shield) }
+    themes[theme] = chosen.after
   }
 
   shields
 }
 
-fn Change.shield(theme: Text, color: Text, kept: Assessment) -> Change {
-  Change { theme, color, paint: kept.tokens.colors[color], is_shield: true, mended: [] }
+// Returns the definition that a theme's parent has by now, if the theme would inherit it in place
+// of a different one.
+fn parents_change(checked: Design, themes: Themes, theme: Text, color: Text) -> Paint? {
+  parent = try checked.parents.get(theme)
+  offered = try themes[parent].tokens.colors.get(color)
+  current = themes[theme].tokens.colors[color]
+  if current.is_declared_in(theme) or current == offered { none } else { offered }
 }
 
-fn Change.new(theme: Text, color: Text, before: Assessment, best: Choice) -> Change {
-  after = best.after
+// Returns the declaration that a choice needs, if it needs one.
+fn change_for(theme: Text, color: Text, before: Assessment, chosen: Choice) -> Change? {
+  if chosen.action is :leave { return none }
+  after = chosen.after
   mended = before.failing
     .filter(text => not after.failing.has(text))
     .map(text => Mended { text, before: before.lowest[text], after: after.lowest[text] })
@@ -171,7 +176,7 @@ fn Change.new(theme: Text, color: Text, before: Assessment, best: Choice) -> Cha
     theme,
     color,
     paint: after.tokens.colors[color],
-    is_shield: best.action is :restore,
+    is_shield: chosen.action is :shield,
     mended,
   }
 }

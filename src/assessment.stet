@@ -4,9 +4,9 @@ part assessment_proof
 import ./components { Label }
 import ./design { Design }
 import ./meaning { can_be_unreadable, has_error, has_failure, has_verdict, is_checkable, outcome }
-import ./report { Subject }
 import ./scene { Scene }
 import ./scope { Scope }
+import ./subject { Subject, subject_is_label, worst_is_lowest }
 import ./tokens { Tokens }
 
 // One text in one state: the position of its variant, and its own among that variant's texts.
@@ -87,10 +87,10 @@ pub fn assess(checked: Design, tokens: Tokens) -> Assessment? {
         }
       }
 
-      subject = Subject { scene: themed, surface, ink }
-      proof report.subject_is_label(subject, checked, tokens, labels.value_at(position))
-      worst = try subject.worst_pair(checked.formula)
-      proof report.worst_is_lowest(subject, checked, tokens, labels.value_at(position), worst)
+      judged = Subject { scene: themed, surface, ink }
+      proof subject_is_label(judged, checked, tokens, labels.value_at(position))
+      worst = judged.judge(checked.formula).worst catch _ { return none }
+      proof worst_is_lowest(judged, checked, tokens, labels.value_at(position), worst)
       text = TextId { surface, position }
       lowest[text] = worst.contrast
       if not worst.is_readable { failing.add(text) }

@@ -10,8 +10,8 @@ import ./color { Rgb, Rgba }
 import ./design { Design }
 import ./nesting { Backgrounds, Spot }
 import ./nesting_tree { NestingTree }
-import ./report { Subject }
 import ./scene { Look, Scene }
+import ./subject { Subject }
 
 // How many of a text's shortest nestings are sampled, beside its worst. This only affects speed.
 const usual_sample_size = 1000
@@ -141,7 +141,10 @@ fn Preview.learn_from(edit self, themed: Scene) -> Bool {
   for surface, look in themed.looks {
     shortest = themed.backgrounds.of(surface).first_items(@sample_size)
     for position, ink in look.inks {
-      worst = Subject { scene: themed, surface, ink }.worst_pair(@checked.formula) else return false
+      worst = Subject { scene: themed, surface, ink }.judge(@checked.formula).worst catch _ {
+        return false
+      }
+
       for background in [worst.background] + shortest {
         picks.push((TextId { surface, position }, background))
       }

@@ -1,19 +1,17 @@
-// Checks each piece of text in each theme, and writes what it finds.
-part report_proof
-
+// Writes what is found for each piece of text in each theme.
 import io
 import ./aliases
 import ./color { Rgb }
-import ./components { Label }
 import ./design { Design }
 import ./formula { Formula }
 import ./meaning { can_be_unreadable, has_failure, has_verdict, is_checkable }
 import ./nesting { Spot }
 import ./origin { Origin }
-import ./scene { Ink, Scene, is_ink_of, is_scene_of }
+import ./scene { Ink, Scene }
 import ./scope { Scope }
+import ./subject { Judgment, Subject, subject_is_label }
 import ./tokens { Tokens }
-import ./verdict { Pair, Unjudged, reaches }
+import ./verdict { Pair, Unjudged }
 
 // Which pairs are listed in full, below the line that sums up each piece of text.
 pub type Show =
@@ -97,9 +95,9 @@ fn write_theme(
             and can_be_unreadable(checked, tokens, surface, labels.value_at(at))
         })
 
-      subject = Subject { scene: themed, surface, ink }
-      proof subject_is_label(subject, checked, tokens, labels.value_at(done))
-      subject.write(checked.formula, show, edit tally, add)
+      text = Subject { scene: themed, surface, ink }
+      proof subject_is_label(text, checked, tokens, labels.value_at(done))
+      write_text(text, checked.formula, show, edit tally, add)
     }
   }
 }
@@ -110,73 +108,52 @@ fn Tally.summary(self) -> Text {
   "Checked {pairs}: {@readable.with_commas()} readable, {@failing.with_commas()} failing, {errors}.\n"
 }
 
-// One piece of text, in one state and one theme.
-pub data Subject { scene: read Scene, surface: Size, ink: read Ink }
-
-// Returns none if the formula has no value for some pair.
-pub fn Subject.worst_pair(self, formula: Formula) -> Pair? {
-  claim (result is not none) == @is_judged(formula)
-  claim if result is some(worst) {
-    @has_pair(formula, worst)
-      and @is_lowest(formula, worst)
-      and worst.is_readable == not @can_fail(formula)
-  }
-
-  pairs = verdict.judge(
-    @scene.backgrounds, @surface, @ink.chain.color, formula, @ink.minimum,
-  ) catch _ {
-    return none
-  }
-
-  pairs.min_by(pair => pair.contrast) else panic("a root leads to every variant")
-}
-
-fn Subject.write(
-  self,
+fn write_text(
+  text: Subject,
   formula: Formula,
   show: Show,
   edit tally: Tally,
   add: fn([u8]) fails io.Error,
 ) {
   claim if succeeds {
-    (tally.errors == 0) == (old tally.errors == 0 and @is_judged(formula))
+    (tally.errors == 0) == (old tally.errors == 0 and text.is_judged(formula))
   }
 
   claim if succeeds {
-    (tally.failing > 0) == (old tally.failing > 0 or (@is_judged(formula) and @can_fail(formula)))
+    (tally.failing > 0)
+      == (old tally.failing > 0 or (text.is_judged(formula) and text.can_fail(formula)))
   }
 
   // Text is marked `ok` just when no background makes it fail, and with the lowest value of them
   // all.
   claim every mark_for(_) returned mark {
-    mark == if @can_fail(formula) { "FAIL" } else { "ok" }
+    mark == if text.can_fail(formula) { "FAIL" } else { "ok" }
   }
 
-  claim before sum_up(_, _, lowest) { @has_pair(formula, lowest) and @is_lowest(formula, lowest) }
+  claim before sum_up(_, _, lowest) {
+    text.has_pair(formula, lowest) and text.is_lowest(formula, lowest)
+  }
 
   // Each pair that's listed is real, and text that fails has some failing pair listed.
-  claim before Subject.describe(_, shown) { @has_pair(formula, shown) }
-  claim if succeeds and @is_judged(formula) and @can_fail(formula) {
-    any Subject.describe(_, shown) returned _ { not shown.is_readable }
+  claim before describe_pair(_, shown) { text.has_pair(formula, shown) }
+  claim if succeeds and text.is_judged(formula) and text.can_fail(formula) {
+    any describe_pair(_, shown) returned _ { not shown.is_readable }
   }
 
-  title = "{@scene.looks[@surface].name} / {@ink.name} (line {@ink.line})"
-  chain = "         text: {aliases.describe(@ink.chain.links)}\n"
-  pairs = verdict.judge(
-    @scene.backgrounds, @surface, @ink.chain.color, formula, @ink.minimum,
-  ) catch unjudged {
-    add("  ERROR  {title}: {unjudged.reason}\n{chain}{@describe_unjudged(unjudged)}")
+  title = "{text.scene.looks[text.surface].name} / {text.ink.name} (line {text.ink.line})"
+  chain = "         text: {aliases.describe(text.ink.chain.links)}\n"
+  Judgment { pairs, worst } = text.judge(formula) catch unjudged {
+    add("  ERROR  {title}: {unjudged.reason}\n{chain}{describe_unjudged(text, unjudged)}")
     tally.errors += 1
     return
   }
 
   failing = pairs.filter(pair => not pair.is_readable)
-  prove failing.is_empty() == not @can_fail(formula)
+  prove failing.is_empty() == not text.can_fail(formula)
   tally.failing += failing.size
   tally.readable += pairs.size - failing.size
 
-  worst = pairs.min_by(pair => pair.contrast) else panic("a root leads to every variant")
-  add("  {mark_for(failing).pad_end(7)}{title}: {sum_up(@ink, pairs, worst)}\n")
+  add("  {mark_for(failing).pad_end(7)}{title}: {sum_up(text.ink, pairs, worst)}\n")
 
   listed = match show {
     :few => shortest_and_worst(failing, worst)
@@ -188,10 +165,10 @@ fn Subject.write(
   prove failing.is_empty() or any pair in listed { not pair.is_readable }
   for done, pair in listed {
     invariant if any each in listed[..done] { not each.is_readable } {
-      any Subject.describe(_, shown) returned _ { not shown.is_readable }
+      any describe_pair(_, shown) returned _ { not shown.is_readable }
     }
 
-    add(@describe(pair))
+    add(describe_pair(text, pair))
   }
 
   unlisted = failing.size - listed.size
@@ -222,22 +199,22 @@ fn shortest_and_worst(failing: [Pair], worst: Pair) -> List<Pair> {
   few
 }
 
-fn Subject.describe(self, pair: Pair) -> Text {
+fn describe_pair(text: Subject, pair: Pair) -> Text {
   outcome = if pair.is_readable { "is readable" } else { "fails" }
   "         {pair.text.hex()} on {pair.background.hex()} {outcome} at {rounded_down(pair.contrast)}\n"
-    + @describe_background(pair.background)
+    + describe_background(text, pair.background)
 }
 
-fn Subject.describe_unjudged(self, unjudged: Unjudged) -> Text {
-  text = @ink.chain.color.over(unjudged.background)
-  "         {text.hex()} on {unjudged.background.hex()} has no contrast\n"
-    + @describe_background(unjudged.background)
+fn describe_unjudged(text: Subject, unjudged: Unjudged) -> Text {
+  seen = text.ink.chain.color.over(unjudged.background)
+  "         {seen.hex()} on {unjudged.background.hex()} has no contrast\n"
+    + describe_background(text, unjudged.background)
 }
 
 // Gives the nesting, and then the layers that show, each with the color that it ends up as.
-fn Subject.describe_background(self, background: Rgb) -> Text {
-  Origin { path, layers } = Origin(@scene, Spot { surface: @surface, background })
-  names = path.map(surface => @scene.looks[surface].name)
+fn describe_background(text: Subject, background: Rgb) -> Text {
+  Origin { path, layers } = Origin(text.scene, Spot { surface: text.surface, background })
+  names = path.map(surface => text.scene.looks[surface].name)
   var lines = "           nesting: {names.join(" > ")}\n"
   for layer in layers {
     chain = aliases.describe(layer.chain.links)

@@ -1,11 +1,11 @@
 // Why what is found for a subject in a scene is what the design means for that text.
-part of report
+part of subject
 
-spec fn Subject.can_be_on(self, background: Rgb) -> Bool {
+pub spec fn Subject.can_be_on(self, background: Rgb) -> Bool {
   @scene.backgrounds.found.has(Spot { surface: @surface, background })
 }
 
-spec fn Subject.is_judged(self, formula: Formula) -> Bool {
+pub spec fn Subject.is_judged(self, formula: Formula) -> Bool {
   any background: Rgb { @can_be_on(background) } and every background: Rgb {
     if @can_be_on(background) {
       formula.value(@ink.chain.color.over(background), background) is not none
@@ -13,13 +13,13 @@ spec fn Subject.is_judged(self, formula: Formula) -> Bool {
   }
 }
 
-spec fn Subject.can_fail(self, formula: Formula) -> Bool {
+pub spec fn Subject.can_fail(self, formula: Formula) -> Bool {
   any background: Rgb {
     @can_be_on(background) and not reaches(formula, @ink.chain.color, background, @ink.minimum)
   }
 }
 
-spec fn Subject.has_pair(self, formula: Formula, pair: Pair) -> Bool {
+pub spec fn Subject.has_pair(self, formula: Formula, pair: Pair) -> Bool {
   @can_be_on(pair.background)
     and pair.text == @ink.chain.color.over(pair.background)
     and formula.value(pair.text, pair.background) is some(contrast)
@@ -27,7 +27,7 @@ spec fn Subject.has_pair(self, formula: Formula, pair: Pair) -> Bool {
     and pair.is_readable == (contrast >= @ink.minimum)
 }
 
-spec fn Subject.is_lowest(self, formula: Formula, pair: Pair) -> Bool {
+pub spec fn Subject.is_lowest(self, formula: Formula, pair: Pair) -> Bool {
   every background: Rgb {
     if @can_be_on(background) {
       formula.value(@ink.chain.color.over(background), background) is some(contrast)

@@ -1,9 +1,9 @@
 // Finds the best definition of a color without checking the whole theme with each.
 //
-// One check can meet millions of backgrounds, so definitions are first tried on a sample of each
-// text's nestings. Those are real, so a definition may look better than it is, but never worse. The
-// one that looks best is then checked in full. Either it's as good as it looked, and so no other
-// can beat it, or the nestings that it fails on join the sample.
+// One check can meet millions of backgrounds, so definitions are first tried on a few of each
+// text's nestings, which are called its probes. Those are real, so a definition may look better
+// than it is, but never worse. The one that looks best is then checked in full. Either it's as good
+// as it looked, and so no other can beat it, or the nestings that it fails on become probes too.
 import ./aliases { Paint }
 import ./assessment { Assessment, TextId }
 import ./color { Rgb, Rgba }
@@ -12,94 +12,117 @@ import ./nesting { Backgrounds, Spot }
 import ./nesting_tree { NestingTree }
 import ./scene { Look, Scene }
 import ./subject { Subject }
+import ./verdict { Pair }
 
-// How many of a text's shortest nestings are sampled, beside its worst. This only affects speed.
-const usual_sample_size = 1000
+// How many of a text's shortest nestings become probes, beside its worst. This only affects speed.
+const usual_shortest_count = 1000
 
 const one_percent_alpha: u8 = 3
 
-// `looks` are those of the theme `before` the color `name` changes. `samples` has the positions in
+// `looks` are those of the theme `before` the color `name` changes. `probes` has the positions in
 // `nestings` that each text is tried on.
 pub type Preview {
   checked: read Design,
   before: read Assessment,
   name: Text,
-  sample_size: Size,
+  shortest_count: Size,
   looks: List<Look>,
   nestings: NestingTree = NestingTree(),
-  samples: Map<TextId, Set<Size>> = Map(),
+  probes: Map<TextId, Set<Size>> = Map(),
 }
 
-// If a definition does no harm, it's known to leave `at_least` so many texts failing.
-data Candidate { paint: Paint, at_least: Size = 0 }
+// What has been found out about a definition. It stays true, since probes are never taken away.
+data Candidate { paint: Paint, is_ruled_out: Bool = false, min_failing: Size = 0 }
+
+// How a definition does on the probes, compared with some failing texts that it has to beat.
+type Forecast =
+  | harmful              // The theme would have an error, or a text that was `ok` would fail.
+  | no_better            // At least as many texts would fail.
+  | better(Set<TextId>)  // Just these seem to fail, and they're fewer.
+
+// The first of the candidates that look best, and the texts that seem to fail with it.
+data Leader { at: Size, failing: Set<TextId> }
+
+// What a check in full finds: the pair with the lowest contrast, for each text.
+type WorstPairs = Map<TextId, Pair>
 
 pub fn Preview.new(
   checked: Design,
   before: Assessment,
   name: Text,
-  sample_size: Size = usual_sample_size,
+  shortest_count: Size = usual_shortest_count,
 ) -> Preview {
   themed = Scene(checked.variants, before.tokens) catch _ { panic("an assessed theme is sound") }
-  var preview = Preview { checked, before, name, sample_size, looks: themed.looks }
-  if not preview.learn_from(themed) { panic("each text of an assessed theme has a verdict") }
-  if before.tokens.colors[name].opacity < 100 { preview.sample_deepest_stacks(themed) }
+  worst = worst_pairs(checked, themed) else panic("each text of an assessed theme has a verdict")
+  var preview = Preview { checked, before, name, shortest_count, looks: themed.looks }
+  preview.add_worst_and_shortest(themed, worst)
+  if before.tokens.colors[name].opacity < 100 { preview.add_deepest_stacks(themed) }
   preview
 }
 
 // Returns the first of the definitions that leave the fewest texts failing, if that's fewer than
 // `to_beat`. It passes over any that would give the theme an error, or break a text that was `ok`.
 pub fn Preview.best(edit self, paints: [Paint], to_beat: Set<TextId>) -> Paint? {
-  var remaining = paints.map(paint => Candidate { paint })
+  var candidates = paints.map(paint => Candidate { paint })
   loop {
-    (at, failing) = try @most_promising(edit remaining, to_beat)
-    paint = remaining[at].paint
-    if not @learn_from(@scene_with(paint)) {
-      _ = remaining.remove(at)
+    leader = try @find_leader(edit candidates, to_beat)
+    paint = candidates[leader.at].paint
+    themed = Scene(@checked.variants, @before.tokens.with_color(@name, paint)) catch _ {
+      panic("a definition that isn't forecast to be harmful is sound")
+    }
+
+    worst = worst_pairs(@checked, themed) else {
+      candidates[leader.at].is_ruled_out = true
       continue
     }
 
-    // This definition now looks just as it is, so the loop ends if it comes up again.
-    if @forecast(paint, to_beat) == failing { return paint }
+    failing = Set.of(worst.filter_map((text, pair) => if pair.is_readable { none } else { text }))
+    if failing == leader.failing { return paint }
+
+    // This makes the definition look just as it is, so the loop ends if it leads again.
+    @add_worst_and_shortest(themed, worst)
   }
 }
 
-// Returns the position of the first candidate that looks best, and its forecast.
-fn Preview.most_promising(
-  self,
-  edit remaining: List<Candidate>,
-  to_beat: Set<TextId>,
-) -> (Int, Set<TextId>)? {
-  var chosen: Int? = none, fewest = to_beat
-  for at, edit candidate in remaining {
-    if candidate.at_least >= fewest.size { continue }
-    if @forecast(candidate.paint, fewest) is some(failing) {
-      chosen = at
-      fewest = failing
+// Returns none if no candidate looks better than `to_beat`. What each forecast shows is noted in
+// its candidate, so that later rounds can skip those that can't lead.
+fn Preview.find_leader(self, edit candidates: List<Candidate>, to_beat: Set<TextId>) -> Leader? {
+  var leader_at: Size? = none, fewest = to_beat
+  for at, edit candidate in candidates {
+    if candidate.is_ruled_out or candidate.min_failing >= fewest.size { continue }
+    match @forecast(candidate.paint, fewest) {
+      :harmful => candidate.is_ruled_out = true
+
+      // The forecast stopped counting when it drew level, so that's all that is known.
+      :no_better => candidate.min_failing = fewest.size
+      :better(failing) => {
+        candidate.min_failing = failing.size
+        leader_at = at
+        fewest = failing
+      }
     }
-
-    candidate.at_least = fewest.size
   }
 
-  (try chosen, fewest)
+  Leader { at: try leader_at, failing: fewest }
 }
 
-// Returns the texts that fail on their samples with a definition. It's none if that shows the
-// definition to do harm, or to leave as many texts failing as `to_beat` has.
-fn Preview.forecast(self, paint: Paint, to_beat: Set<TextId>) -> Set<TextId>? {
-  value = try @value_of(paint)
-  backgrounds = @nestings.blend(try @fills_with(value))
+fn Preview.forecast(self, paint: Paint, to_beat: Set<TextId>) -> Forecast {
+  value = @value_of(paint) else return :harmful
+  fills = @fills_with(value) else return :harmful
+  backgrounds = @nestings.blend(fills)
 
   // Most definitions mend none of these, and then the other texts needn't be tried.
-  if not to_beat.any(text => @seems_ok(text, value, backgrounds)) { return none }
+  if not to_beat.any(text => @seems_ok(text, value, backgrounds)) { return :no_better }
 
   var failing = Set<TextId>()
-  for text, _ in @samples {
+  for text, _ in @probes {
     if @seems_ok(text, value, backgrounds) { continue }
+    if not @before.failing.has(text) { return :harmful }
     failing.add(text)
-    if failing.size == to_beat.size or not @before.failing.has(text) { return none }
+    if failing.size == to_beat.size { return :no_better }
   }
 
-  failing
+  :better(failing)
 }
 
 // Returns none if the definition would be a missing or circular alias.
@@ -123,41 +146,43 @@ fn Preview.fills_with(self, value: Rgba) -> List<Rgba>? {
 fn Preview.seems_ok(self, text: TextId, value: Rgba, backgrounds: [Rgb]) -> Bool {
   ink = @looks[text.surface].inks[text.position]
   top = ink.chain.color_with(@name, value)
-  @samples[text].all(at => {
+  @probes[text].all(at => {
     behind = backgrounds[at]
     @checked.formula.value(top.over(behind), behind) is some(contrast) and contrast >= ink.minimum
   })
 }
 
-fn Preview.scene_with(self, paint: Paint) -> Scene {
-  pasted = @before.tokens.with_color(@name, paint)
-  Scene(@checked.variants, pasted) catch _ { panic("a definition that has a forecast is sound") }
-}
-
-// Adds each text's worst nesting in a scene to its sample, and then its shortest ones. Returns
-// false if the formula has no value for some pair.
-fn Preview.learn_from(edit self, themed: Scene) -> Bool {
-  var picks = List<(TextId, Rgb)>()
+// Checks a scene in full. Returns none if the formula has no value for some pair, which is an
+// error.
+fn worst_pairs(checked: Design, themed: Scene) -> WorstPairs? {
+  var worst = WorstPairs()
   for surface, look in themed.looks {
-    shortest = themed.backgrounds.of(surface).first_items(@sample_size)
     for position, ink in look.inks {
-      worst = Subject { scene: themed, surface, ink }.judge(@checked.formula).worst catch _ {
-        return false
+      judgment = Subject { scene: themed, surface, ink }.judge(checked.formula) catch _ {
+        return none
       }
 
-      for background in [worst.background] + shortest {
-        picks.push((TextId { surface, position }, background))
-      }
+      worst[TextId { surface, position }] = judgment.worst
     }
   }
 
-  @sample(themed.backgrounds, picks)
-  true
+  worst
+}
+
+// Adds each text's worst nesting in a scene to its probes, and then its shortest ones.
+fn Preview.add_worst_and_shortest(edit self, themed: Scene, worst: WorstPairs) {
+  var picks = List<(TextId, Rgb)>()
+  for text, pair in worst {
+    shortest = themed.backgrounds.of(text.surface).first_items(@shortest_count)
+    for background in [pair.background] + shortest { picks.push((text, background)) }
+  }
+
+  @add_probes(themed.backgrounds, picks)
 }
 
 // A faint tint may only fail text after a hundred layers of itself, and is the costliest to check
 // in full. Such a stack is quick to find if the other tints are taken to be clear.
-fn Preview.sample_deepest_stacks(edit self, themed: Scene) {
+fn Preview.add_deepest_stacks(edit self, themed: Scene) {
   var surfaces = themed.backgrounds.surfaces
   for at, look in themed.looks {
     chain = look.background else continue
@@ -166,17 +191,17 @@ fn Preview.sample_deepest_stacks(edit self, themed: Scene) {
   }
 
   stacks = Backgrounds(surfaces)
-  deepest = @samples.map((text, _) => {
+  deepest = @probes.map((text, _) => {
     (text, stacks.of(text.surface).last() else panic("a root leads to every variant"))
   })
 
-  @sample(stacks, deepest)
+  @add_probes(stacks, deepest)
 }
 
-// Adds to each text's sample the nesting that gives it that one of `backgrounds`.
-fn Preview.sample(edit self, backgrounds: Backgrounds, picks: [(TextId, Rgb)]) {
+// Adds to each text's probes the nesting that gives it that one of `backgrounds`.
+fn Preview.add_probes(edit self, backgrounds: Backgrounds, picks: [(TextId, Rgb)]) {
   spots = picks.map(((text, background)) => Spot { surface: text.surface, background })
   for n, at in @nestings.add(backgrounds, spots) {
-    @samples.get_or_insert(picks[n].0, Set()).add(at)
+    @probes.get_or_insert(picks[n].0, Set()).add(at)
   }
 }

@@ -52,7 +52,7 @@ fn Grays.source(self) -> Text {
     """
 }
 
-test "whatever its samples miss, a preview finds what assessing every candidate does" (
+test "whatever its probes miss, a preview finds what assessing every candidate does" (
   grays: Grays,
 ) {
   set_time_limit(120s)
@@ -69,8 +69,8 @@ test "whatever its samples miss, a preview finds what assessing every candidate 
     }
   }
 
-  for sample_size in [0, 2, usual_sample_size] {
-    var quick = Preview(checked, before, "c", sample_size)
+  for shortest_count in [0, 2, usual_shortest_count] {
+    var quick = Preview(checked, before, "c", shortest_count)
     expect quick.best(paints, before.failing) == best
   }
 }

@@ -1,11 +1,10 @@
 // Writes what `--mend` prints in place of the report.
 import io
 import ./aliases
-import ./assessment { Assessment, TextId, Themes }
+import ./assessment { Assessment, TextId, count_failing }
 import ./components { Variant }
 import ./mend { Change, Plan }
 import ./report { rounded_down }
-import ./scope { Scope }
 
 pub fn write(plan: Plan, variants: [Variant], add: fn([u8]) fails io.Error) {
   for change in plan.changes {
@@ -34,8 +33,8 @@ pub fn write(plan: Plan, variants: [Variant], add: fn([u8]) fails io.Error) {
   }
 
   add("Changes: {plan.changes.size.with_commas()}. ")
-  add("Failing texts: {count_failing(plan.before, plan.scope)} before, ")
-  add("{count_failing(plan.after, plan.scope)} after.\n")
+  add("Failing texts: {count_failing(plan.before, plan.scope).with_commas()} before, ")
+  add("{count_failing(plan.after, plan.scope).with_commas()} after.\n")
 }
 
 // Returns the texts that end up failing at a lower printed value, in the report's order.
@@ -57,9 +56,4 @@ fn declaration(change: Change) -> Text {
 fn title(variants: [Variant], text: TextId) -> Text {
   variant = variants[text.surface]
   "{variant.name()} / {variant.labels.key_at(text.position)}"
-}
-
-fn count_failing(themes: Themes, scope: Scope) -> Text {
-  counts = themes.map((theme, assessed) => if scope.has(theme) { assessed.failing.size } else { 0 })
-  counts.sum().with_commas()
 }

@@ -1,4 +1,5 @@
 import ./helpers { advice_for }
+import ./scope { Scope }
 
 const basics = """
   formula contrast(t: color, b: color) = abs(t.green - b.green)

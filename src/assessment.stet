@@ -118,3 +118,15 @@ pub fn assess_themes(checked: Design) -> Themes? {
 
   themes
 }
+
+// Counts a text once for each theme of `scope` that it fails in.
+pub fn count_failing(themes: Themes, scope: Scope) -> Int {
+  claim (result > 0) == any name, theme in themes { scope.has(name) and theme.failing.size > 0 }
+
+  var count = 0
+  for name, theme in themes {
+    if scope.has(name) { count += theme.failing.size }
+  }
+
+  count
+}

@@ -5,7 +5,7 @@ import cli
 import io
 import system
 import ./advice
-import ./assessment
+import ./assessment { Themes }
 import ./design { Design }
 import ./meaning { can_show_unreadable_text, has_error, is_sound, outcome }
 import ./mend
@@ -26,6 +26,10 @@ Options is cli.Cli {
   file as "FILE", show as "--show", mend as "--mend COLORS", theme as "--theme NAME"
 }
 
+fn Options.scope(self) -> Scope {
+  if @theme?.text() is some(name) { :only(name) } else { :every_theme }
+}
+
 type ColorList = Text where is_color_list(it), "can't have an empty or repeated name"
 
 fn is_color_list(list: Str) -> Bool {
@@ -40,14 +44,9 @@ const exit_failing: u8 = 1
 const exit_unchecked: u8 = 2
 const exit_output_lost: u8 = 3
 
-fn exit_code(tally: Tally) -> u8 {
-  if tally.errors > 0 {
-    exit_unchecked
-  } else if tally.failing > 0 {
-    exit_failing
-  } else {
-    exit_readable
-  }
+// `failing` may count pairs or texts, since it only matters whether there are any.
+fn exit_code(errors: Int, failing: Int) -> u8 {
+  if errors > 0 { exit_unchecked } else if failing > 0 { exit_failing } else { exit_readable }
 }
 
 // `lack` says what the design doesn't have, up to its name.
@@ -144,35 +143,53 @@ fn main() -> u8 {
 
   proof meaning.failure_is_unreadable_text(parsed, scope_of(options))
 
-  // A design with an error in any theme gets its whole report, even with `--theme` or `--mend`.
-  var scope = Scope.every_theme
-  has_request = options.theme is not none or options.mend is not none
-  if has_request and assessment.assess_themes(parsed) is some(themes) {
-    if options.theme?.text() is some(name) {
-      if not themes.has(name) { return refuse_name(options.file, "there is no theme", name) }
-      scope = :only(name)
-    }
-
-    if options.mend is some(colors) {
-      plan = mend.plan(parsed, themes, scope, names_in(colors)) catch unknown {
-        return refuse_name(options.file, color_lack(scope), unknown.name)
-      }
-
-      io.with_stdout(add => advice.write(plan, parsed.variants, add)) catch e {
-        return io.report(exit_output_lost, "readable: the list of changes is incomplete: {e}")
-      }
-
-      proof assessment.failing_gives_outcome(themes, parsed, scope)
-      fails_as_written =
-        plan.before.any((name, theme) => scope.has(name) and not theme.failing.is_empty())
-      return if fails_as_written { exit_failing } else { exit_readable }
-    }
+  // The plain report finds a design's errors as it goes, so its themes aren't assessed beforehand.
+  if options.theme is none and options.mend is none {
+    return print_report(parsed, :every_theme, options.show)
   }
 
+  // A design with an error in any theme gets its whole report, even with `--theme` or `--mend`.
+  themes =
+    assessment.assess_themes(parsed) else return print_report(parsed, :every_theme, options.show)
+
+  scope = options.scope()
+  if scope is :only(name) and not themes.has(name) {
+    return refuse_name(options.file, "there is no theme", name)
+  }
+
+  match options.mend {
+    some(colors) => print_advice(options.file, parsed, themes, scope, names_in(colors))
+    none => print_report(parsed, scope, options.show)
+  }
+}
+
+fn print_report(checked: Design, scope: Scope, show: Show) -> u8 {
   var tally = Tally {}
-  io.with_stdout(add => { tally = report.write(parsed, scope, options.show, add) }) catch e {
+  io.with_stdout(add => { tally = report.write(checked, scope, show, add) }) catch e {
     return io.report(exit_output_lost, "readable: the report is incomplete: {e}")
   }
 
-  exit_code(tally)
+  exit_code(tally.errors, tally.failing)
+}
+
+// The exit code is that of the file as written, however much could be mended.
+fn print_advice(
+  file: cli.File,
+  checked: Design,
+  themes: Themes,
+  scope: Scope,
+  colors: [Text],
+) -> u8 {
+  proved require assessment.assesses(themes, checked)
+
+  plan = mend.plan(checked, themes, scope, colors) catch unknown {
+    return refuse_name(file, color_lack(scope), unknown.name)
+  }
+
+  io.with_stdout(add => advice.write(plan, checked.variants, add)) catch e {
+    return io.report(exit_output_lost, "readable: the list of changes is incomplete: {e}")
+  }
+
+  proof assessment.failing_gives_outcome(plan.before, checked, scope)
+  exit_code(errors: 0, failing: assessment.count_failing(plan.before, scope))
 }

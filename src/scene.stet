@@ -64,30 +64,9 @@ pub fn Scene.new(variants: [Variant], tokens: Tokens) -> Scene {
   claim succeeds == is_sound(variants, tokens)
   claim if fails Unusable(unusable) { unusable.mistakes.size > 0 }
 
-  // A theme with a missing or circular alias is never used, even if no component needs that color.
-  claim if succeeds {
-    every _, paint in tokens.colors { not is_broken(tokens.colors, paint) }
-  }
-
-  // The search for backgrounds is given just the nesting that was declared.
-  claim if succeeds {
-    result.backgrounds.surfaces.size == variants.size
-      and every outer, surface in result.backgrounds.surfaces {
-        surface.is_root == variants[outer].is_root and every inner in 0..variants.size {
-          surface.children.has(inner) == may_sit_inside(variants[inner], variants[outer])
-        }
-      }
-  }
-
-  // Each surface and each piece of text has the color that its aliases lead to in this theme, and
-  // each text has the value that its own threshold has there.
-  claim if succeeds {
-    result.looks.size == variants.size and every at, look in result.looks {
-      is_look_of(look, variants[at], tokens) and result.backgrounds.surfaces[at].fill == look.fill()
-    }
-  }
-
-  // So the backgrounds that are found are just those that the design means.
+  // Each surface and text has the color that its aliases lead to in this theme, and each text has
+  // its own threshold's value. The backgrounds are just those that the declared nesting can
+  // produce.
   claim if succeeds { is_scene_of(result, variants, tokens) }
 
   paints = all_paints(variants, tokens.colors)

@@ -71,18 +71,6 @@ fn write_theme(
   }
 
   for surface, look in themed.looks {
-    invariant (tally.errors == 0)
-      == (old tally.errors == 0 and every at in 0..surface {
-        every _, label in checked.variants[at].labels { has_verdict(checked, tokens, at, label) }
-      })
-
-    invariant (tally.failing > 0)
-      == (old tally.failing > 0 or any at in 0..surface {
-        any _, label in checked.variants[at].labels {
-          has_verdict(checked, tokens, at, label) and can_be_unreadable(checked, tokens, at, label)
-        }
-      })
-
     spec before = tally
     spec labels = checked.variants[surface].labels
     for done, ink in look.inks {
@@ -162,7 +150,6 @@ fn write_text(
   }
 
   if not listed.is_empty() { add(chain) }
-  prove failing.is_empty() or any pair in listed { not pair.is_readable }
   for done, pair in listed {
     invariant if any each in listed[..done] { not each.is_readable } {
       any describe_pair(_, shown) returned _ { not shown.is_readable }

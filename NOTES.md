@@ -28,7 +28,6 @@ None.
 - Opacity belongs to a color. There is no way to fade a component together with its contents.
 - These are errors, since text would go unchecked: a component or a state that no root leads to, a
   design with no theme, and a design with no text.
-- It's an error to name the first parameter of `contrast` `background`, or the second `text`.
 - A formula may nest 500 levels deep, counting each operator in a row, each call and the levels of
   what it calls. The first that goes over is refused at its own line, even if no pair would reach
   that part, or nothing calls it.
